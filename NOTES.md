@@ -1,0 +1,20 @@
+# Notes
+
+## Open questions
+SPEC.md is a short brief. These are the answers that the program goes by until the owner says otherwise.
+
+- **What counts as being overtaken?** An upload is waiting while one of its copies lacks only memory or a free slot. Each job of a later upload that starts meanwhile overtakes it once. The count covers the upload's whole stay, and doesn't start again for each copy.
+- **What if one job needs more than the whole budget?** The upload fails at once. Running it alone would break the budget.
+- **What if an upload is smaller than a size?** It isn't enlarged, since that would make a copy from a smaller picture. The copy has the size's shape and fewer pixels.
+- **Does deleting a finished upload remove its copies?** Yes, or a delete that came a moment late would leave them on the site.
+- **Is a run that fails or hangs tried again?** No. Its upload fails, and the site may add it again.
+- **Does the queue outlast the worker?** No. After a restart, the site sends again each request that had no answer.
+
+## Rules that must always hold
+1. The estimated memory of running jobs never exceeds the budget. A run that's being killed counts until it's gone.
+2. No copy is made from a smaller picture, or from a crop that lacks part of it.
+3. A waiting upload is overtaken no more than the set number of times.
+4. An upload is announced only when its whole set exists, and the site never sees part of a set.
+5. Once an upload is deleted, nothing more is started or announced for it, and none of its copies stay.
+6. A run that hangs is killed, and one bad upload doesn't stop the others.
+7. The worker never changes or removes an original.
