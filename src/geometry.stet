@@ -6,8 +6,6 @@ pub type Offset = Int where 0 <= it <= 2_147_483_647
 
 pub data Dimensions { width: Side, height: Side }
 
-pub fn Dimensions.area(self) -> Int { @width * @height }
-
 pub Dimensions is Shown {
   fn text(self) -> Text { "{@width}x{@height}" }
 }
@@ -54,6 +52,8 @@ pub fn View.dimensions(self) -> Dimensions {
   Dimensions { width: @across.pixels, height: @down.pixels }
 }
 
+pub fn View.area(self) -> Int { @across.pixels * @down.pixels }
+
 // Whether this shows all of `part`, in at least as much detail.
 pub fn Axis.covers(self, part: Axis) -> Bool {
   @span.start <= part.span.start
@@ -77,6 +77,13 @@ pub spec fn is_sound_span(source: Axis, cut: Span, part: Axis) -> Bool {
 pub spec fn is_sound_cut(source: View, cut: Cut, part: View) -> Bool {
   is_sound_span(source.across, cut.across, part.across)
     and is_sound_span(source.down, cut.down, part.down)
+}
+
+// The same in the words of SPEC.md: the source isn't smaller, and lacks no part of the copy.
+pub proof fn sound_source_is_enough(source: Axis, cut: Span, part: Axis) {
+  require is_sound_span(source, cut, part)
+  claim source.pixels >= part.pixels
+  claim source.span.start <= part.span.start and part.span.end <= source.span.end
 }
 
 fn Axis.cut_for(self, part: Axis) -> Span {

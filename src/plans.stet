@@ -1,0 +1,80 @@
+// Decides which copies of an upload are made from a larger copy, and which need the original.
+import ./geometry { Cut, Dimensions, View, is_sound_cut }
+import ./presets { Preset, PresetName }
+
+// How to make one copy: take `cut` out of the source, and shrink it to the view's dimensions.
+pub data Step {
+  name: PresetName,
+  view: View,
+  source: Size?,  // the position of an earlier step, or none for the original
+  cut: Cut,
+  // False if this cut or a source's was widened to whole pixels, so that the copy shows a sliver
+  // beyond its view.
+  is_exact: Bool,
+}
+
+pub type Plan { pub readonly original: Dimensions, pub readonly steps: List<Step> }
+  // No copy is made from a smaller picture, or from a crop that lacks part of it.
+  claim every at, step in @steps { is_sound(step, @original, @steps, at) }
+
+spec fn is_sound(step: Step, original: Dimensions, steps: [Step], at: Int) -> Bool {
+  from = step.source else return is_cut_from(View.of_original(original), step)
+  from < at
+    and from < steps.size
+    and is_cut_from(steps[from].view, step)
+    and (steps[from].is_exact
+      or (steps[from].view.shows_same_part(step.view) and not step.is_exact))
+}
+
+spec fn is_cut_from(source: View, step: Step) -> Bool {
+  is_sound_cut(source, step.cut, step.view)
+    and (source.cuts_exactly(step.view) or not step.is_exact)
+}
+
+// Positions in a copy with a sliver are slightly off, so it's only ever used whole.
+fn Step.can_supply(self, view: View) -> Bool {
+  @view.covers(view) and @view.area() > view.area() and (@is_exact or @view.shows_same_part(view))
+}
+
+pub fn Plan.new(original: Dimensions, wanted: [Preset]) -> Plan {
+  claim result.original == original and result.steps.size == wanted.size
+
+  var plan = Plan { original, steps: [] }
+
+  // The largest come first, so that every possible source of a copy is planned before it.
+  for preset in wanted.sorted_by(each => -each.view_of(original).area()) {
+    plan.add(preset.name, preset.view_of(original))
+  }
+
+  plan
+}
+
+fn Plan.add(edit self, name: PresetName, view: View) {
+  proved require View.of_original(@original).covers(view)
+
+  source = @smallest_source(view)
+  from = @view_at(source)
+  @steps.push(Step {
+    name,
+    view,
+    source,
+    cut: from.cut_for(view),
+    is_exact: from.cuts_exactly(view) and (source.map(at => @steps[at].is_exact) else true),
+  })
+}
+
+// The original wins a tie, since a copy of its size would lose quality and save no memory.
+fn Plan.smallest_source(self, view: View) -> Size? {
+  claim if result is some(at) { at < @steps.size and @steps[at].can_supply(view) }
+
+  var best: Size? = none
+  for at, step in @steps {
+    if step.can_supply(view) and step.view.area() < @view_at(best).area() { best = at }
+  }
+
+  best
+}
+
+pub fn Plan.view_at(self, source: Size?) -> View {
+  if source is some(at) { @steps[at].view } else { View.of_original(@original) }
+}

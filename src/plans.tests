@@ -1,0 +1,81 @@
+import ./presets { Mode }
+
+// Lists each copy and its source, in the order of the plan.
+fn sources(upload: Str, sizes: Str) -> Text {
+  original = Dimensions.read(upload) else panic("bad dimensions")
+  plan = Plan.new(original, sizes.words().map(size => Preset.read(size) else panic("a bad size")))
+  plan.steps
+    .map(step => "{step.name}<{step.source.map(at => plan.steps[at].name) else "original"}")
+    .join(" ")
+}
+
+test "each copy comes from the smallest one that will do, in whatever order they're given" {
+  expect sources("4000x3000", "s=fit:100x100 l=fit:1600x1600 m=fit:800x800") == "l<original m<l s<m"
+}
+
+test "a crop is no source for the whole picture, or for a crop of another shape" {
+  expect sources("4000x3000", "square=crop:2000x2000 banner=crop:400x100 small=fit:100x100")
+    == "square<original banner<original small<original"
+}
+
+test "a crop can come from a crop that holds it" {
+  expect sources("4000x3000", "square=crop:900x900 tall=crop:100x200")
+    == "square<original tall<square"
+}
+
+test "a panorama's wide copy is too low for a square, though it has more pixels" {
+  sizes = "large=fit:1600x1600 square=crop:200x200"
+  expect sources("4000x3000", sizes) == "large<original square<large"
+  expect sources("40000x2000", sizes) == "large<original square<original"
+}
+
+test "an icon's copies all come from the original" {
+  expect sources("16x16", "a=fit:800x800 b=fit:100x100 c=crop:8x8")
+    == "a<original b<original c<original"
+}
+
+test "a copy with a sliver is used whole, but isn't cut again" {
+  expect sources("4001x3000", "all=fit:801x801 square=crop:300x300 tall=crop:50x99 icon=crop:9x9")
+    == "all<original square<all tall<all icon<square"
+}
+
+test "a copy of a copy with a sliver has the sliver too" {
+  expect sources("13x6", "a=crop:11x5 b=crop:6x3 c=crop:4x2 d=crop:1x1") == "a<original b<a c<b d<a"
+}
+
+type SmallSide = Int where 1 <= it <= 40
+
+// Follows the cuts back to the original, and returns the left and right edges that a copy really
+// has there. It goes by the cuts and the pixels alone, as a resizer does.
+fn real_edges(plan: Plan, picture: Size?) -> (F64, F64) {
+  step = plan.steps[picture else return (0.0, F64(plan.original.width))]
+  (left, right) = real_edges(plan, step.source)
+  pixel = (right - left) / F64(plan.view_at(step.source).across.pixels)
+  (left + F64(step.cut.across.start) * pixel, left + F64(step.cut.across.end) * pixel)
+}
+
+test "every size is planned, and a chain of cuts loses nothing" (
+  width: SmallSide,
+  height: SmallSide,
+  sizes: List<(Mode, SmallSide, SmallSide)>,
+) {
+  original = Dimensions { width, height }
+  var wanted = List<Preset>()
+  for at, (mode, across, down) in sizes {
+    wanted.push(Preset { name: "{at}", mode, box: Dimensions { width: across, height: down } })
+  }
+
+  plan = Plan.new(original, wanted)
+  for preset in wanted {
+    at = plan.steps.find_where(step => step.name == preset.name) else panic("it isn't planned")
+    view = preset.view_of(original)
+    expect plan.steps[at].view == view
+    (left, right) = real_edges(plan, at)
+    expect left <= F64(view.across.span.start) + 1e-9 and right >= F64(view.across.span.end) - 1e-9
+
+    // The original is read only if no copy between the two in size would do.
+    expect (plan.steps[at].source is not none) == plan.steps.any(other => {
+      other.view.covers(view) and view.area() < other.view.area() < width * height
+    })
+  }
+}
