@@ -1,0 +1,35 @@
+// The requests that the site sends and the answers that it gets, each a line of JSON.
+import json { Json }
+import ./geometry { Side }
+
+// The name of an original's file, and of the folder that its copies go in.
+pub type UploadName = Text where is_upload_name(it), "must be a file name with no dot in front"
+
+// Names that begin with a dot are the worker's own. The length is the most that a disk allows.
+fn is_upload_name(name: Str) -> Bool {
+  1 <= name.size <= 255 and not name.starts_with(".") and not name.has('/') and not name.has(0)
+}
+
+pub type Request = add(NewUpload) | delete(Named)
+
+pub data NewUpload { upload: UploadName, width: Side, height: Side }
+pub data Named { upload: UploadName }
+
+pub type Answer =
+  | ready(WholeSet)
+  | failed(Failure)
+  | deleted(Named)
+  | not_deleted(Failure)
+  | refused(Refusal)  // The request changed nothing.
+
+pub data WholeSet { upload: UploadName, copies: List<CopyFile> }
+pub data CopyFile { file: Text, width: Side, height: Side }
+pub data Failure { upload: UploadName, reason: Text }
+pub data Refusal { line: Size, reason: Text }
+
+Request is Json { tag = :member("do") }
+Answer is Json { tag = :member("event") }
+
+pub fn parse_request(line: [u8]) -> Request { json.decode<Request>(line) }
+
+pub fn Answer.line(self) -> Text { json.encode(self) + "\n" }
