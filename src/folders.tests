@@ -1,0 +1,75 @@
+import system { Disks, FakeDisk }
+import ./geometry { Dimensions }
+import ./memory { Estimator }
+import ./presets { Preset }
+import ./schedule { Limits }
+
+with Fs, Disk, Disks, FileInfo, FileControl = FakeDisk.new()
+
+fn site() -> Folders { Folders { originals: "in", out: "out" } }
+
+fn upload_named(name: UploadName) -> Upload {
+  var all = uploads.Uploads.new(
+    ["large=fit:8x8", "small=fit:4x4"].map(size => Preset.read(size) else panic("a bad size")),
+    Estimator { overhead: 0, bytes_per_pixel: 1 },
+    Limits { budget: 999, max_jobs: 1, max_overtakes: 0 },
+  )
+  all.add(name, Dimensions { width: 9, height: 9 })
+  all.remove(0)
+}
+
+// Writes the first drafts of a.png, one for each of `contents`.
+fn draft(contents: [Str]) -> Upload {
+  upload = upload_named("a.png")
+  site().prepare_drafts(upload.id)
+  for step, text in contents { io.save(site().draft(upload, step), text, durable: false) }
+  upload
+}
+
+fn visible_set() -> Text {
+  if not io.exists("out/a.png") { return "no set" }
+  io.list_names("out/a.png").map(name => io.read_text("out/a.png/{name}")).join(" ")
+}
+
+test "a copy is named for its size, with the original's extension" {
+  expect file_name(upload_named("my.cat.jpg"), 1) == "small.jpg"
+  expect file_name(upload_named("cat"), 0) == "large"
+}
+
+test "a set is published, replaced and removed" {
+  site().publish(draft(["L", "S"]))
+  expect visible_set() == "L S"
+  site().publish(draft(["L2", "S2"]))
+  expect visible_set() == "L2 S2"
+  for _ in 0..2 { site().unpublish("a.png") }
+  site().remove_drafts(0)
+  expect visible_set() == "no set" and Fs.files.is_empty()
+}
+
+test "a set with a missing or empty copy isn't published" {
+  expect site().publish(draft(["L"])) fails MissingCopy { file: "small.png" }
+  expect site().publish(draft(["", "S"])) fails MissingCopy { file: "large.png" }
+  expect visible_set() == "no set"
+}
+
+test "whenever the power fails, a set is whole or absent, and what was finished stays" (
+  changes: u8,
+  lost: u8,
+) {
+  states = ["no set", "L S", "L2 S2", "no set", "no set"]
+  io.make_folders("out")
+  Fs.power_loss_after = Int(changes) % 64
+  var finished = 0
+  {
+    site().publish(draft(["L", "S"]))
+    finished = 1
+    site().publish(draft(["L2", "S2"]))
+    finished = 2
+    site().unpublish("a.png")
+    finished = 3
+  } catch io.Error(_) {}
+
+  if Int(changes) % 64 == 63 { expect finished == 3 }  // So the cuts reach every change.
+  Disk.restart(Int(lost))
+  expect states[finished..finished + 2].has(visible_set())
+}
