@@ -1,9 +1,16 @@
 // The command line. README.md describes it.
 import cli
+import io
+import ./event_loop
+import ./folders { Folders }
 import ./geometry { Dimensions }
 import ./memory { Amount, BytesPerPixel, Estimator }
 import ./plans { Plan }
 import ./presets { Preset }
+import ./resizer { Resizer }
+import ./schedule { JobCount, Limits }
+import ./uploads { Uploads }
+import ./worker { Worker }
 
 // Makes several sizes and crops of each uploaded picture, within a memory budget.
 data Options {
@@ -15,6 +22,16 @@ data Options {
 
 type Action =
   | plan(upload: Dimensions)  // print how the copies of a WxH upload would be made
+  | work(Work)                // make copies as standard input asks, until it ends
+
+data Work {
+  originals: cli.File,   // where the uploads are
+  out: cli.File,         // where the copies go, which nothing else may write to
+  resizer: cli.Setting,  // is run as PROGRAM SOURCE TARGET WxH+X+Y WxH
+  memory: Amount,        // the budget for all running jobs, such as 2G
+  jobs: JobCount = 4,    // how many jobs may run at once
+  overtakes: Size = 20,  // how many jobs of later uploads may start ahead of a waiting one
+}
 
 type Presets = List<Preset>
   where not it.is_empty(), "is needed at least once",
@@ -24,6 +41,13 @@ Options is cli.Cli {
   sizes as "--size SIZE"
   overhead as "--overhead BYTES"
   command as "COMMAND"
+}
+
+Work is cli.Cli {
+  originals as "--originals FOLDER"
+  out as "--out FOLDER"
+  resizer as "--resizer PROGRAM"
+  memory as "--memory BYTES"
 }
 
 fn print_plan(plan: Plan, estimator: Estimator) {
@@ -36,6 +60,15 @@ fn print_plan(plan: Plan, estimator: Estimator) {
   }
 }
 
+fn run_worker(work: Work, sizes: [Preset], estimator: Estimator) {
+  layout = Folders { originals: work.originals.path(), out: work.out.path() }
+  limits = Limits { budget: work.memory.bytes, max_jobs: work.jobs, max_overtakes: work.overtakes }
+  command = Resizer { program: work.resizer }
+  io.make_folders(layout.out)
+  var state = Worker.new(Uploads.new(sizes, estimator, limits), layout, command)
+  event_loop.run(edit state)
+}
+
 fn main() -> u8 {
   options = cli.read<Options>("thumbnails") catch e { return cli.report(e) }
   estimator = Estimator {
@@ -45,6 +78,9 @@ fn main() -> u8 {
 
   match options.command {
     :plan(upload) => print_plan(Plan.new(upload, options.sizes), estimator)
+    :work(work) => run_worker(work, options.sizes, estimator) catch e {
+      return io.report(1, "thumbnails: {e}")
+    }
   }
 
   0

@@ -1,5 +1,9 @@
 // These tests run the real main on a simulated machine.
-import server/scenarios { CommandResult, run_command }
+import exec
+import json
+import system
+import tasks
+import server/scenarios { CommandResult, main_host, read_file, run_command, start_command, wait }
 
 test "plan prints each copy's source, cut and memory" with scenarios {
   scenarios.run(main, autostart: false, () => {
@@ -33,5 +37,126 @@ test "a bad command line is refused, with the reason" with scenarios {
   scenarios.run(main, autostart: false, () => {
     refusal = run_command(arguments)
     expect refusal.exit_code == 2 and refusal.stderr.contains(reason)
+  })
+}
+
+// Takes a second, and writes its source's text and then its own arguments, so that a copy tells how
+// it was made. Some sources make it misbehave.
+fn fake_resize() -> u8 {
+  [source, target, cut, size] = Env.args() else return 2
+  picture = io.read_text("{source}")
+  if tasks.sleep(1s) is not :woke or picture == "broken" { return 3 }
+  if picture != "blank" {
+    io.save("{target}", "{picture} > {cut} {size}", durable: false)
+  }
+
+  0
+}
+
+// Each original holds its own name.
+const originals: List<Text> = ["a", "b", "c", "d", "giant", "broken", "blank"]
+
+fn with_site(scene: fn()) {
+  scenarios.run(main, autostart: false, other_programs: _ => fake_resize() catch _ { 1 }, () => {
+    for name in originals { scenarios.write_file("in/{name}", name) }
+    scene()
+  })
+}
+
+// An upload of 400x200 takes two runs in a row: large needs 100,000 bytes, and then icon 20,100.
+const work_line = "work --originals in --out out --resizer resize --overhead 0 --bytes-per-pixel 1"
+  + " --size large=fit:200x200 --size icon=crop:10x10"
+
+fn add(name: Str, width: Int = 400, height: Int = 200) -> Text {
+  "\{\"do\":\"add\",\"upload\":\"{name}\",\"width\":{width},\"height\":{height}}\n"
+}
+
+// Shortens the answers to the likes of "ready a, failed b".
+fn events(output: Str) -> Text {
+  var all = List<Text>()
+  for line in output.lines() {
+    answer = json.parse(line) catch _ { panic("an answer isn't JSON") }
+    all.push(["event", "upload"].filter_map(key => answer.at(key).as_text()).join(" "))
+  }
+
+  all.join(", ")
+}
+
+fn files_in_out() -> Text {
+  paths = main_host().edit_disk(disk => disk.files.keys())
+  paths.filter_map(path => path.strip_prefix("out/")).sorted().join(" ")
+}
+
+test "copies are made from one another, and announced with their dimensions" with scenarios {
+  with_site(() => {
+    stdout = `{"event":"ready","upload":"a","copies":[{"file":"large","width":200,"height":100},`
+      + `{"file":"icon","width":10,"height":10}]}`
+      + "\n"
+    expect run_command("{work_line} --memory 1M", input: add("a")) == CommandResult { stdout }
+    expect read_file("out/a/icon") == "a > 400x200+0+0 200x100 > 100x100+50+0 10x10"
+    expect files_in_out() == "a/icon a/large" and read_file("in/a") == "a"
+  })
+}
+
+test "uploads share the budget, and none shows until its set is whole" with scenarios {
+  with_site(() => {
+    process = start_command("{work_line} --memory 200000")
+    process.type_text(add("a") + add("b") + add("c"))
+    wait(1.5s)
+    expect process.stdout() == "" and files_in_out() == ".work/0/large .work/1/large"
+    wait(1s)
+    expect events(process.stdout()) == "ready a, ready b"
+    process.close_input()
+    expect process.wait_for_exit(2s) == 0
+      and events(process.stdout()) == "ready a, ready b, ready c"
+  })
+}
+
+test "small uploads pass a giant one only as often as they may" with scenarios {
+  (overtakes, order) = each(
+    (0, "ready a, ready giant, ready b, ready c"),
+    (4, "ready a, ready b, ready c, ready giant"),
+  )
+  with_site(() => {
+    input = add("a") + add("giant", 4000, 2000) + add("b") + add("c")
+    ran = run_command("{work_line} --memory 8020000 --overtakes {overtakes}", input: input)
+    expect events(ran.stdout) == order
+  })
+}
+
+test "an upload that can't be done fails alone, and leaves nothing" with scenarios {
+  (request, reason) = each(
+    (add("broken"), "large: the resizer exited with 3"),
+    (add("absent"), "large: the resizer exited with 1"),
+    (add("blank"), "large is missing or empty"),
+    (add("giant", 4000, 2000), "a copy needs 8020000 bytes, and the budget is 100000"),
+  )
+  with_site(() => {
+    ran = run_command("{work_line} --memory 100000", input: request + add("a"))
+    name = json.parse(request).at("upload").text()
+    expect ran.exit_code == 0 and events(ran.stdout) == "failed {name}, ready a"
+    expect ran.stdout.contains(reason) and files_in_out() == "a/icon a/large"
+  })
+}
+
+test "a bad line or a second add is refused, and a request may come in pieces" with scenarios {
+  with_site(() => {
+    process = start_command("{work_line} --memory 1M")
+    process.type_text("nonsense\n\n" + add("a") + add("a") + add("b")[..9])
+    wait(1.5s)
+    process.type_text(add("b")[9..].trim())
+    process.close_input()
+    expect process.wait_for_exit(1m) == 0
+    expect events(process.stdout()) == "refused, refused, ready a, ready b"
+    expect process.stdout().contains(`"line":4,"reason":"a is already in progress"`)
+  })
+}
+
+test "a resizer that can't start stops the worker, and fails no upload" with scenarios {
+  with_site(() => {
+    Exec.only_scripts = true
+    stderr = "thumbnails: can't start the resizer: no such file or folder\n"
+    expect run_command("{work_line} --memory 1M", input: add("a"))
+      == CommandResult { exit_code: 1, stderr }
   })
 }

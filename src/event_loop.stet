@@ -1,0 +1,44 @@
+// Waits for requests and for runs to end, at the same time.
+import io
+import streams
+import system
+import tasks
+import ./worker { Worker }
+
+// Works until the input has ended and every request has its answer.
+pub fn run(edit work: Worker) {
+  var lines = streams.LineReader.new(system.no_limit), has_input_ended = false
+  while not (has_input_ended and work.is_idle()) {
+    (_, input) = tasks.race(() => work.wait_for_run(), () => next_input(has_input_ended))
+    var chunk = List<u8>()
+    match take input {
+      :bytes(bytes) => chunk = bytes
+      :ended => has_input_ended = true
+      :nothing => {}
+      :failed(e) => fail e
+    }
+
+    while lines.next_from_buffer(edit chunk, has_input_ended) {
+      work.handle_line(lines.number, lines.line())
+    }
+
+    work.handle_ended_runs()
+    work.start_runs()
+    for answer in work.take_answers() { io.write_stdout(answer.line()) }
+  }
+}
+
+type Input = bytes(List<u8>) | ended | nothing | failed(io.Error)
+
+fn next_input(has_ended: Bool) -> Input {
+  if has_ended {
+    _ = tasks.sleep(forever)
+    return :nothing
+  }
+
+  chunk = io.read_stdin_chunk() catch e {
+    return if e.reason is :canceled { :nothing } else { :failed(e) }
+  }
+
+  if chunk is some(bytes) { :bytes(bytes) } else { :ended }
+}

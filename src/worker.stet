@@ -1,0 +1,113 @@
+// Acts on each request from the site and on each run that ends.
+import children { Children }
+import ./folders { Folders }
+import ./geometry { Dimensions }
+import ./messages { Answer, CopyFile, Failure, NewUpload, Refusal, WholeSet }
+import ./resizer { Resizer }
+import ./schedule { Job }
+import ./uploads { Upload, Uploads }
+
+pub type Worker {
+  uploads: Uploads,
+  folders: Folders,
+  resizer: Resizer,
+  runs: Children<Job>,
+  answers: List<Answer> = [],
+}
+
+pub fn Worker.new(take queue: Uploads, layout: Folders, command: Resizer) -> Worker {
+  Worker { uploads: queue, folders: layout, resizer: command, runs: Children<Job>.new(0) }
+}
+
+pub fn Worker.is_idle(self) -> Bool { @runs.is_empty() }
+pub fn Worker.wait_for_run(edit self) { @runs.wait() }
+pub fn Worker.take_answers(edit self) -> List<Answer> { replace(edit @answers, []) }
+
+pub fn Worker.handle_line(edit self, number: Size, line: [u8]) {
+  if line.trim().is_empty() { return }
+  request = messages.parse_request(line) catch e { return @refuse(number, "{e}") }
+  match request {
+    :add(new) if @uploads.id_of(new.upload) is none => @add(new)
+    :add(new) => @refuse(number, "{new.upload} is already in progress")
+    :delete(_) => @refuse(number, "deleting isn't supported yet")
+  }
+}
+
+fn Worker.refuse(edit self, line: Size, reason: Str) {
+  @answers.push(:refused(Refusal { line, reason }))
+}
+
+fn Worker.add(edit self, new: NewUpload) {
+  @uploads.add(new.upload, Dimensions { width: new.width, height: new.height }) catch e {
+    reason = "a copy needs {e.bytes} bytes, and the budget is {e.budget}"
+    @answers.push(:failed(Failure { upload: new.upload, reason }))
+  }
+}
+
+pub fn Worker.start_runs(edit self) {
+  while @uploads.start_next() is some(job) {
+    @start_run(job) catch e {
+      @uploads.finish(job)
+      @give_up(job.upload, "{e}")
+      @tidy(job.upload)
+    }
+  }
+}
+
+fn Worker.start_run(edit self, job: Job) {
+  upload = @uploads.get(job.upload) else panic("only an upload in progress has jobs to start")
+  step = upload.plan.steps[job.step]
+  source = step.source.map(at => @folders.draft(upload, at)) else @folders.original(upload.name)
+  @folders.prepare_drafts(upload.id)
+  started = @resizer.start(source, @folders.draft(upload, job.step), step)
+  if not @runs.add(job, started) { panic("a job starts only once") }
+}
+
+pub fn Worker.handle_ended_runs(edit self) {
+  while @runs.next() is some(event) {
+    :exited(job, run) = event else panic("a run has no pipes")
+    @uploads.finish(job)
+    @record(job, resizer.outcome_of(run))
+    @tidy(job.upload)
+  }
+}
+
+fn Worker.record(edit self, job: Job, outcome: resizer.Outcome) {
+  upload = @uploads.get(job.upload) else return  // It was canceled while this job ran.
+  if outcome is :failed(reason) {
+    return @give_up(job.upload, "{folders.file_name(upload, job.step)}: {reason}")
+  }
+
+  @accept_copy(upload, job) catch e { @give_up(job.upload, "{e}") }
+}
+
+fn Worker.accept_copy(edit self, upload: Upload, job: Job) {
+  @folders.check_draft(upload, job.step)
+  is_whole = @uploads.mark_made(job)
+  if is_whole {
+    @folders.publish(upload)
+    @announce(upload)
+    _ = @uploads.remove(upload.id)
+  }
+}
+
+fn Worker.announce(edit self, upload: Upload) {
+  var copies = List<CopyFile>()
+  for at, step in upload.plan.steps {
+    Dimensions { width, height } = step.view.dimensions()
+    copies.push(CopyFile { file: folders.file_name(upload, at), width, height })
+  }
+
+  @answers.push(:ready(WholeSet { upload: upload.name, copies }))
+}
+
+fn Worker.give_up(edit self, id: Int, reason: Str) {
+  upload = @uploads.remove(id)
+  @answers.push(:failed(Failure { upload: upload.name, reason }))
+}
+
+// Removes an upload's drafts, once it's no longer in progress and no run could write another.
+fn Worker.tidy(self, id: Int) {
+  if @uploads.get(id) is not none or @uploads.is_running(id) { return }
+  @folders.remove_drafts(id) catch e { Log.line("thumbnails: can't remove drafts: {e}") }
+}
