@@ -25,13 +25,16 @@ type Action =
   | work(Work)                // make copies as standard input asks, until it ends
 
 data Work {
-  originals: cli.File,   // where the uploads are
-  out: cli.File,         // where the copies go, which nothing else may write to
-  resizer: cli.Setting,  // is run as PROGRAM SOURCE TARGET WxH+X+Y WxH
-  memory: Amount,        // the budget for all running jobs, such as 2G
-  jobs: JobCount = 4,    // how many jobs may run at once
-  overtakes: Size = 20,  // how many jobs of later uploads may start ahead of a waiting one
+  originals: cli.File,    // where the uploads are
+  out: cli.File,          // where the copies go, which nothing else may write to
+  resizer: cli.Setting,   // is run as PROGRAM SOURCE TARGET WxH+X+Y WxH
+  memory: Amount,         // the budget for all running jobs, such as 2G
+  jobs: JobCount = 4,     // how many jobs may run at once
+  overtakes: Size = 20,   // how many jobs of later uploads may start ahead of a waiting one
+  timeout: Timeout = 1m,  // how long a run may take before it's killed
 }
+
+type Timeout = Duration where it > 0s, "must be more than 0s"
 
 type Presets = List<Preset>
   where not it.is_empty(), "is needed at least once",
@@ -63,7 +66,7 @@ fn print_plan(plan: Plan, estimator: Estimator) {
 fn run_worker(work: Work, sizes: [Preset], estimator: Estimator) {
   layout = Folders { originals: work.originals.path(), out: work.out.path() }
   limits = Limits { budget: work.memory.bytes, max_jobs: work.jobs, max_overtakes: work.overtakes }
-  command = Resizer { program: work.resizer }
+  command = Resizer { program: work.resizer, timeout: work.timeout }
   io.make_folders(layout.out)
   var state = Worker.new(Uploads.new(sizes, estimator, limits), layout, command)
   event_loop.run(edit state)

@@ -1,6 +1,7 @@
 // These tests run the real main on a simulated machine.
 import exec
 import json
+import sockets
 import system
 import tasks
 import server/scenarios { CommandResult, main_host, read_file, run_command, start_command, wait }
@@ -45,6 +46,7 @@ test "a bad command line is refused, with the reason" with scenarios {
 fn fake_resize() -> u8 {
   [source, target, cut, size] = Env.args() else return 2
   picture = io.read_text("{source}")
+  if picture == "stuck" { hang() }
   if tasks.sleep(1s) is not :woke or picture == "broken" { return 3 }
   if picture != "blank" {
     io.save("{target}", "{picture} > {cut} {size}", durable: false)
@@ -53,8 +55,10 @@ fn fake_resize() -> u8 {
   0
 }
 
+fn hang() { _ = sockets.ignore_signals([:term], () => tasks.sleep(24h)) }
+
 // Each original holds its own name.
-const originals: List<Text> = ["a", "b", "c", "d", "giant", "broken", "blank"]
+const originals: List<Text> = ["a", "b", "c", "d", "giant", "broken", "blank", "stuck"]
 
 fn with_site(scene: fn()) {
   scenarios.run(main, autostart: false, other_programs: _ => fake_resize() catch _ { 1 }, () => {
@@ -158,5 +162,17 @@ test "a resizer that can't start stops the worker, and fails no upload" with sce
     stderr = "thumbnails: can't start the resizer: no such file or folder\n"
     expect run_command("{work_line} --memory 1M", input: add("a"))
       == CommandResult { exit_code: 1, stderr }
+  })
+}
+
+test "a run that hangs is killed, and has its memory until then" with scenarios {
+  with_site(() => {
+    process = start_command("{work_line} --memory 100000 --timeout 10s")
+    process.type_text(add("stuck") + add("b"))
+    wait(11.9s)
+    expect process.stdout() == "" and files_in_out() == ""
+    wait(2.2s)
+    expect events(process.stdout()) == "failed stuck, ready b"
+    expect process.stdout().contains("large: the resizer took too long")
   })
 }

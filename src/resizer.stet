@@ -3,7 +3,13 @@ import cli
 import exec { any_argument }
 import ./plans { Step }
 
-pub data Resizer { program: cli.Setting }
+pub data Resizer { program: cli.Setting, timeout: Duration }
+
+// How long a run has to remove its own temporary files, between SIGTERM and SIGKILL.
+pub const grace = 2s
+
+// A killed run is waited for however long it takes, since it has its memory until it's gone.
+pub fn stop_options() -> exec.StopOptions { exec.StopOptions { grace, after_kill: forever } }
 
 pub type Outcome = succeeded | failed(reason: Text)
 

@@ -60,7 +60,9 @@ fn Worker.start_run(edit self, job: Job) {
   source = step.source.map(at => @folders.draft(upload, at)) else @folders.original(upload.name)
   @folders.prepare_drafts(upload.id)
   started = @resizer.start(source, @folders.draft(upload, job.step), step)
-  if not @runs.add(job, started) { panic("a job starts only once") }
+  if not @runs.add(job, started, @resizer.timeout, resizer.stop_options()) {
+    panic("a job starts only once")
+  }
 }
 
 pub fn Worker.handle_ended_runs(edit self) {
