@@ -18,6 +18,7 @@ pub fn run(edit work: Worker) {
       :failed(e) => fail e
     }
 
+    // Requests come first, so that a delete wins over a last run that ended in the same round.
     while lines.next_from_buffer(edit chunk, has_input_ended) {
       work.handle_line(lines.number, lines.line())
     }

@@ -46,7 +46,7 @@ test "a bad command line is refused, with the reason" with scenarios {
 fn fake_resize() -> u8 {
   [source, target, cut, size] = Env.args() else return 2
   picture = io.read_text("{source}")
-  if picture == "stuck" { hang() }
+  if picture == "stuck" or (picture == "broken" and size == "10x10") { hang() }
   if tasks.sleep(1s) is not :woke or picture == "broken" { return 3 }
   if picture != "blank" {
     io.save("{target}", "{picture} > {cut} {size}", durable: false)
@@ -174,5 +174,62 @@ test "a run that hangs is killed, and has its memory until then" with scenarios 
     wait(2.2s)
     expect events(process.stdout()) == "failed stuck, ready b"
     expect process.stdout().contains("large: the resizer took too long")
+  })
+}
+
+fn delete(name: Str) -> Text { "\{\"do\":\"delete\",\"upload\":\"{name}\"}\n" }
+
+test "a delete at any moment leaves nothing of the upload, and spares the others" with scenarios {
+  // From 2s on, b makes its first copy, and it's ready at 4s.
+  (delay, expected) = each(
+    (0s, "deleted b, ready a"),
+    (2.5s, "ready a, deleted b"),
+    (3.5s, "ready a, deleted b"),
+    (4.5s, "ready a, ready b, deleted b"),
+  )
+  with_site(() => {
+    process = start_command("{work_line} --memory 100000")
+    process.type_text(add("a") + add("b"))
+    wait(delay)
+    process.type_text(delete("b"))
+    wait(1m)
+    expect events(process.stdout()) == expected
+    expect files_in_out() == "a/icon a/large" and read_file("in/b") == "b"
+  })
+}
+
+test "a deleted upload's run is killed, and a namesake waits for its memory" with scenarios {
+  with_site(() => {
+    process = start_command("{work_line} --memory 100000")
+    process.type_text(add("stuck"))
+    wait(1s)
+    scenarios.write_file("in/stuck", "mended")
+    process.type_text(delete("stuck") + add("stuck"))
+    wait(1.9s)
+    expect events(process.stdout()) == "deleted stuck" and files_in_out() == ""
+    wait(2.2s)
+    expect events(process.stdout()) == "deleted stuck, ready stuck"
+  })
+}
+
+test "when one run fails, the upload's others are stopped" with scenarios {
+  with_site(() => {
+    // Both of this panorama's copies need the original. Its large fails, and its icon hangs.
+    process = start_command("{work_line} --memory 1M")
+    process.type_text(add("broken", 4000, 20))
+    process.close_input()
+    expect process.wait_for_exit(4s) == 0 and events(process.stdout()) == "failed broken"
+  })
+}
+
+test "a failing disk isn't passed off as ready or as deleted" with scenarios {
+  with_site(() => {
+    process = start_command("{work_line} --memory 100000")
+    process.type_text(add("a") + add("b"))
+    wait(3.5s)
+    scenarios.set_disk_fault(:error_after(0))
+    process.type_text(delete("a"))
+    wait(1m)
+    expect events(process.stdout()) == "ready a, not_deleted a, failed b"
   })
 }

@@ -118,4 +118,6 @@ pub fn Schedule.finish(edit self, job: Job) {
   _ = @running.remove(@running.find(job) else panic("the job isn't running"))
 }
 
-pub fn Schedule.is_running(self, upload: Int) -> Bool { @running.any(job => job.upload == upload) }
+pub fn Schedule.running_jobs(self, upload: Int) -> List<Job> {
+  @running.filter(job => job.upload == upload)
+}

@@ -56,9 +56,9 @@ test "an upload that leaves frees the line at once, but its memory only when its
   expect schedule.start_all() == [0]
   schedule.leave(0)
   schedule.leave(1)
-  expect schedule.start_all() == [2] and schedule.is_running(0)
+  expect schedule.start_all() == [2] and schedule.running_jobs(0).size == 1
   schedule.finish_oldest()
-  expect schedule.start_all() == [3] and not schedule.is_running(0)
+  expect schedule.start_all() == [3] and schedule.running_jobs(0).is_empty()
 }
 
 type Need = Int where 0 <= it <= 10

@@ -40,7 +40,7 @@ pub fn Uploads.new(sizes: [Preset], estimator: Estimator, limits: Limits) -> Upl
 
 pub fn Uploads.id_of(self, name: Str) -> Int? { @ids.get(name) }
 pub fn Uploads.get(self, id: Int) -> read Upload? { @by_id.get(id) }
-pub fn Uploads.is_running(self, id: Int) -> Bool { @schedule.is_running(id) }
+pub fn Uploads.running_jobs(self, id: Int) -> List<Job> { @schedule.running_jobs(id) }
 
 pub fn Uploads.add(edit self, name: UploadName, original: Dimensions) {
   require @id_of(name) is none

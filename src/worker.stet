@@ -2,7 +2,7 @@
 import children { Children }
 import ./folders { Folders }
 import ./geometry { Dimensions }
-import ./messages { Answer, CopyFile, Failure, NewUpload, Refusal, WholeSet }
+import ./messages { Answer, CopyFile, Failure, Named, NewUpload, Refusal, UploadName, WholeSet }
 import ./resizer { Resizer }
 import ./schedule { Job }
 import ./uploads { Upload, Uploads }
@@ -29,7 +29,7 @@ pub fn Worker.handle_line(edit self, number: Size, line: [u8]) {
   match request {
     :add(new) if @uploads.id_of(new.upload) is none => @add(new)
     :add(new) => @refuse(number, "{new.upload} is already in progress")
-    :delete(_) => @refuse(number, "deleting isn't supported yet")
+    :delete(named) => @delete(named.upload)
   }
 }
 
@@ -42,6 +42,19 @@ fn Worker.add(edit self, new: NewUpload) {
     reason = "a copy needs {e.bytes} bytes, and the budget is {e.budget}"
     @answers.push(:failed(Failure { upload: new.upload, reason }))
   }
+}
+
+fn Worker.delete(edit self, name: UploadName) {
+  if @uploads.id_of(name) is some(id) {
+    _ = @cancel(id)
+    @tidy(id)
+  }
+
+  @folders.unpublish(name) catch e {
+    return @answers.push(:not_deleted(Failure { upload: name, reason: "{e}" }))
+  }
+
+  @answers.push(:deleted(Named { upload: name }))
 }
 
 pub fn Worker.start_runs(edit self) {
@@ -104,12 +117,18 @@ fn Worker.announce(edit self, upload: Upload) {
 }
 
 fn Worker.give_up(edit self, id: Int, reason: Str) {
-  upload = @uploads.remove(id)
+  upload = @cancel(id)
   @answers.push(:failed(Failure { upload: upload.name, reason }))
+}
+
+// Drops an upload's waiting jobs, and begins to stop its runs.
+fn Worker.cancel(edit self, id: Int) -> Upload {
+  for job in @uploads.running_jobs(id) { @runs.stop(job) }
+  @uploads.remove(id)
 }
 
 // Removes an upload's drafts, once it's no longer in progress and no run could write another.
 fn Worker.tidy(self, id: Int) {
-  if @uploads.get(id) is not none or @uploads.is_running(id) { return }
+  if @uploads.get(id) is not none or not @uploads.running_jobs(id).is_empty() { return }
   @folders.remove_drafts(id) catch e { Log.line("thumbnails: can't remove drafts: {e}") }
 }
