@@ -5,8 +5,17 @@ import system
 import tasks
 import ./worker { Worker }
 
-// Works until the input has ended and every request has its answer.
+// Works until the input has ended and every request has its answer, or until it's canceled.
 pub fn run(edit work: Worker) {
+  handle_events(edit work) catch e {
+    work.shut_down()
+    fail e
+  }
+
+  work.shut_down()
+}
+
+fn handle_events(edit work: Worker) {
   var lines = streams.LineReader.new(system.no_limit), has_input_ended = false
   while not (has_input_ended and work.is_idle()) {
     (_, input) = tasks.race(() => work.wait_for_run(), () => next_input(has_input_ended))
@@ -25,6 +34,9 @@ pub fn run(edit work: Worker) {
 
     work.handle_ended_runs()
     work.start_runs()
+
+    // A cancel makes file calls fail, and the uploads mustn't be blamed for that.
+    if tasks.is_canceled() { return }
     for answer in work.take_answers() { io.write_stdout(answer.line()) }
   }
 }

@@ -1,10 +1,30 @@
 // Where the pictures are. An upload's copies are drafted in OUT/.work/ID, and that folder becomes
 // OUT/NAME in one rename, so the site never sees part of a set.
+import error
 import io
 import ./messages { UploadName }
 import ./uploads { Upload }
 
-pub data Folders { originals: Path, out: Path }
+pub type Folders { originals: Path, out: Path, _lock: io.Lock }
+
+// Takes over `out` until the result is dropped, and clears away the drafts of an earlier worker.
+pub fn Folders.open(originals: Path, out: Path) -> Folders {
+  if io.stat(originals)?.kind != :folder { fail error.other("--originals isn't a folder") }
+
+  // Otherwise a delete could remove originals, or a set of copies could replace them.
+  if io.is_within(originals, out) or io.is_within(out, originals) {
+    fail error.other("--originals and --out overlap")
+  }
+
+  io.make_folders(out)
+  lock = io.lock("{out}/", 0s) catch io.Error { reason: :busy, .. } {
+    fail error.other("another worker is using --out")
+  }
+
+  opened = Folders { originals, out, _lock: lock }
+  opened.remove_all_drafts()
+  opened
+}
 
 pub data MissingCopy { file: Text }
 

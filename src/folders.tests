@@ -6,7 +6,10 @@ import ./schedule { Limits }
 
 with Fs, Disk, Disks, FileInfo, FileControl = FakeDisk.new()
 
-fn site() -> Folders { Folders { originals: "in", out: "out" } }
+fn open_site() -> Folders {
+  io.make_folders("in")
+  Folders.open("in", "out")
+}
 
 fn upload_named(name: UploadName) -> Upload {
   var all = uploads.Uploads.new(
@@ -19,10 +22,10 @@ fn upload_named(name: UploadName) -> Upload {
 }
 
 // Writes the first drafts of a.png, one for each of `contents`.
-fn draft(contents: [Str]) -> Upload {
+fn draft(site: Folders, contents: [Str]) -> Upload {
   upload = upload_named("a.png")
-  site().prepare_drafts(upload.id)
-  for step, text in contents { io.save(site().draft(upload, step), text, durable: false) }
+  site.prepare_drafts(upload.id)
+  for step, text in contents { io.save(site.draft(upload, step), text, durable: false) }
   upload
 }
 
@@ -37,18 +40,20 @@ test "a copy is named for its size, with the original's extension" {
 }
 
 test "a set is published, replaced and removed" {
-  site().publish(draft(["L", "S"]))
+  site = open_site()
+  site.publish(draft(site, ["L", "S"]))
   expect visible_set() == "L S"
-  site().publish(draft(["L2", "S2"]))
+  site.publish(draft(site, ["L2", "S2"]))
   expect visible_set() == "L2 S2"
-  for _ in 0..2 { site().unpublish("a.png") }
-  site().remove_drafts(0)
+  for _ in 0..2 { site.unpublish("a.png") }
+  site.remove_drafts(0)
   expect visible_set() == "no set" and Fs.files.is_empty()
 }
 
 test "a set with a missing or empty copy isn't published" {
-  expect site().publish(draft(["L"])) fails MissingCopy { file: "small.png" }
-  expect site().publish(draft(["", "S"])) fails MissingCopy { file: "large.png" }
+  site = open_site()
+  expect site.publish(draft(site, ["L"])) fails MissingCopy { file: "small.png" }
+  expect site.publish(draft(site, ["", "S"])) fails MissingCopy { file: "large.png" }
   expect visible_set() == "no set"
 }
 
@@ -57,15 +62,15 @@ test "whenever the power fails, a set is whole or absent, and what was finished 
   lost: u8,
 ) {
   states = ["no set", "L S", "L2 S2", "no set", "no set"]
-  io.make_folders("out")
+  site = open_site()
   Fs.power_loss_after = Int(changes) % 64
   var finished = 0
   {
-    site().publish(draft(["L", "S"]))
+    site.publish(draft(site, ["L", "S"]))
     finished = 1
-    site().publish(draft(["L2", "S2"]))
+    site.publish(draft(site, ["L2", "S2"]))
     finished = 2
-    site().unpublish("a.png")
+    site.unpublish("a.png")
     finished = 3
   } catch io.Error(_) {}
 

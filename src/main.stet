@@ -1,6 +1,7 @@
 // The command line. README.md describes it.
 import cli
 import io
+import sockets
 import ./event_loop
 import ./folders { Folders }
 import ./geometry { Dimensions }
@@ -64,12 +65,17 @@ fn print_plan(plan: Plan, estimator: Estimator) {
 }
 
 fn run_worker(work: Work, sizes: [Preset], estimator: Estimator) {
-  layout = Folders { originals: work.originals.path(), out: work.out.path() }
+  layout = Folders.open(work.originals.path(), work.out.path())
   limits = Limits { budget: work.memory.bytes, max_jobs: work.jobs, max_overtakes: work.overtakes }
   command = Resizer { program: work.resizer, timeout: work.timeout }
-  io.make_folders(layout.out)
   var state = Worker.new(Uploads.new(sizes, estimator, limits), layout, command)
-  event_loop.run(edit state)
+
+  // A signal cancels the loop, which then needs long enough to stop its runs.
+  (_, received) = sockets.until_signal([:int, :term, :hup], resizer.grace + 3s, () => {
+    event_loop.run(edit state)
+  })
+
+  if received is some(signal) { Signals.exit_with_signal(signal) }
 }
 
 fn main() -> u8 {

@@ -233,3 +233,52 @@ test "a failing disk isn't passed off as ready or as deleted" with scenarios {
     expect events(process.stdout()) == "ready a, not_deleted a, failed b"
   })
 }
+
+test "SIGTERM stops the runs, removes their drafts and fails no upload" with scenarios {
+  with_site(() => {
+    process = start_command("{work_line} --memory 200000")
+    process.type_text(add("stuck") + add("a") + add("b") + add("c"))
+    wait(3.5s)
+    process.signal(:term)
+    expect process.wait_for_exit(3s) == 143 and process.stderr() == ""
+    expect events(process.stdout()) == "ready a" and files_in_out() == "a/icon a/large"
+  })
+}
+
+test "after a power cut, what was announced is there, and the rest can be sent again"
+    with scenarios {
+  with_site(() => {
+    process = start_command("{work_line} --memory 100000")
+    process.type_text(add("a") + add("b"))
+    wait(3.5s)
+    scenarios.power_loss()
+    expect events(process.stdout()) == "ready a"
+    expect events(run_command("{work_line} --memory 1M", input: add("b")).stdout) == "ready b"
+    expect files_in_out() == "a/icon a/large b/icon b/large"
+    expect read_file("out/a/large") == "a > 400x200+0+0 200x100"
+  })
+}
+
+test "an earlier worker's drafts aren't taken for copies" with scenarios {
+  with_site(() => {
+    for name in ["large", "icon"] { scenarios.write_file("out/.work/0/{name}", "stale") }
+    ran = run_command("{work_line} --memory 1M", input: add("blank"))
+    expect events(ran.stdout) == "failed blank" and files_in_out() == ""
+  })
+}
+
+test "the worker refuses folders that are missing, overlap or are in use" with scenarios {
+  (places, reason) = each(
+    ("--originals typo --out other", "--originals isn't a folder"),
+    ("--originals in --out in", "--originals and --out overlap"),
+    ("--originals in --out .", "--originals and --out overlap"),
+    ("--originals in --out in/copies", "--originals and --out overlap"),
+    ("--originals in --out out", "another worker is using --out"),
+  )
+  with_site(() => {
+    _ = start_command("{work_line} --memory 1M")
+    wait(1s)
+    expect run_command("work {places} --resizer resize --memory 1M --size a=fit:1x1")
+      == CommandResult { exit_code: 1, stderr: "thumbnails: {reason}\n" }
+  })
+}

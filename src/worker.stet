@@ -1,5 +1,6 @@
 // Acts on each request from the site and on each run that ends.
 import children { Children }
+import io
 import ./folders { Folders }
 import ./geometry { Dimensions }
 import ./messages { Answer, CopyFile, Failure, Named, NewUpload, Refusal, UploadName, WholeSet }
@@ -15,13 +16,22 @@ pub type Worker {
   answers: List<Answer> = [],
 }
 
-pub fn Worker.new(take queue: Uploads, layout: Folders, command: Resizer) -> Worker {
+pub fn Worker.new(take queue: Uploads, take layout: Folders, command: Resizer) -> Worker {
   Worker { uploads: queue, folders: layout, resizer: command, runs: Children<Job>.new(0) }
 }
 
 pub fn Worker.is_idle(self) -> Bool { @runs.is_empty() }
 pub fn Worker.wait_for_run(edit self) { @runs.wait() }
 pub fn Worker.take_answers(edit self) -> List<Answer> { replace(edit @answers, []) }
+
+// Stops the runs and removes their drafts, even after a signal. Their uploads get no answer.
+pub fn Worker.shut_down(edit self) {
+  @runs.stop_all()
+  as_cleanup(() => @folders.remove_all_drafts() catch e { log_leftovers(e) })
+}
+
+// Leftover drafts only take up space, and the next worker removes them.
+fn log_leftovers(cause: io.Error) { Log.line("thumbnails: can't remove drafts: {cause}") }
 
 pub fn Worker.handle_line(edit self, number: Size, line: [u8]) {
   if line.trim().is_empty() { return }
@@ -130,5 +140,5 @@ fn Worker.cancel(edit self, id: Int) -> Upload {
 // Removes an upload's drafts, once it's no longer in progress and no run could write another.
 fn Worker.tidy(self, id: Int) {
   if @uploads.get(id) is not none or not @uploads.running_jobs(id).is_empty() { return }
-  @folders.remove_drafts(id) catch e { Log.line("thumbnails: can't remove drafts: {e}") }
+  @folders.remove_drafts(id) catch e { log_leftovers(e) }
 }
