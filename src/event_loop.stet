@@ -1,5 +1,6 @@
 // Waits for requests and for runs to end, at the same time.
 import io
+import queue
 import streams
 import system
 import tasks
@@ -7,15 +8,32 @@ import ./worker { Worker }
 
 // Works until the input has ended and every request has its answer, or until it's canceled.
 pub fn run(edit work: Worker) {
-  handle_events(edit work) catch e {
+  work_and_print(edit work) catch e {
     work.shut_down()
+    if tasks.is_canceled() { return }  // A signal cut a write short.
     fail e
   }
 
   work.shut_down()
 }
 
-fn handle_events(edit work: Worker) {
+// Answers are printed by a task of their own, through a queue that never fills. So a site that's
+// slow to read them can't hold up a delete, or the killing of a run.
+fn work_and_print(edit work: Worker) {
+  _ = queue.Queue<Text>.new(system.no_limit).with_handle(
+    output => tasks.all(
+      () => {
+        handle_events(edit work, line => { _ = queue.put(output, line) })
+        queue.close(output)
+      },
+      () => {
+        while queue.pop(output) is :ok(line) { io.write_stdout(line) }
+      },
+    )
+  )
+}
+
+fn handle_events(edit work: Worker, print: fn(take Text)) {
   var lines = streams.LineReader.new(system.no_limit), has_input_ended = false
   while not (has_input_ended and work.is_idle()) {
     (_, input) = tasks.race(() => work.wait_for_run(), () => next_input(has_input_ended))
@@ -37,7 +55,7 @@ fn handle_events(edit work: Worker) {
 
     // A cancel makes file calls fail, and the uploads mustn't be blamed for that.
     if tasks.is_canceled() { return }
-    for answer in work.take_answers() { io.write_stdout(answer.line()) }
+    for answer in work.take_answers() { print(answer.line()) }
   }
 }
 

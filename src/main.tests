@@ -282,3 +282,12 @@ test "the worker refuses folders that are missing, overlap or are in use" with s
       == CommandResult { exit_code: 1, stderr: "thumbnails: {reason}\n" }
   })
 }
+
+test "the worker stops its runs and exits if nobody reads its answers any more" with scenarios {
+  with_site(() => {
+    process = start_command("{work_line} --memory 1M")
+    process.close_output()
+    process.type_text(add("a") + add("stuck"))
+    expect process.wait_for_exit(5s) == 1 and files_in_out() == "a/icon a/large"
+  })
+}
