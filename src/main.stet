@@ -54,6 +54,9 @@ Work is cli.Cli {
   memory as "--memory BYTES"
 }
 
+// So the claim on accept_copy covers every announcement.
+claim never uses Worker.announce except [Worker.accept_copy]
+
 fn print_plan(plan: Plan, estimator: Estimator) {
   for step in plan.steps {
     source = step.source.map(at => plan.steps[at].name) else "the original"

@@ -291,3 +291,47 @@ test "the worker stops its runs and exits if nobody reads its answers any more" 
     expect process.wait_for_exit(5s) == 1 and files_in_out() == "a/icon a/large"
   })
 }
+
+table Picture | width: Int {
+  a           | 400
+  b           | 20
+  giant       | 1000
+  broken      | 400
+  stuck       | 100
+}
+
+type SiteStep = send(Picture) | retract(Picture) | pause
+
+test "in any mix of adds and deletes, the sets on disk are those that the answers tell of" (
+  steps: List<SiteStep>,
+) with scenarios {
+  with_site(() => {
+    process = start_command("{work_line} --memory 250000 --timeout 3s --overtakes 1")
+    var wanted = Set<Text>()
+    for step in steps {
+      match step {
+        :send(picture) => {
+          process.type_text(add(picture.name, picture.width))
+          wanted.add(picture.name)
+        }
+        :retract(picture) => {
+          process.type_text(delete(picture.name))
+          wanted.swap_remove(picture.name)
+        }
+        :pause => wait(1s)  // That's as long as a run, so the next request meets its end.
+      }
+    }
+
+    process.close_input()
+    expect process.wait_for_exit(1h) == 0
+    answers = events(process.stdout()).split_text(", ").list()
+    var files = List<Text>()
+    for name in ["a", "b", "giant"] {
+      last = answers.last_where(answer => answer.ends_with(" {name}"))
+      expect (last == "ready {name}") == wanted.has(name)
+      if wanted.has(name) { files.push("{name}/icon {name}/large") }
+    }
+
+    expect files_in_out() == files.join(" ")
+  })
+}

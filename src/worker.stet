@@ -107,6 +107,9 @@ fn Worker.record(edit self, job: Job, outcome: resizer.Outcome) {
 }
 
 fn Worker.accept_copy(edit self, upload: Upload, job: Job) {
+  // An upload is announced only after its set has been published.
+  claim before Worker.announce(_, announced) { Folders.publish(_, announced) returned _ }
+
   @folders.check_draft(upload, job.step)
   is_whole = @uploads.mark_made(job)
   if is_whole {
