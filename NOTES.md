@@ -18,3 +18,17 @@ SPEC.md is a short brief. These are the answers that the program goes by until t
 5. Once an upload is deleted, nothing more is started or announced for it, and none of its copies stay.
 6. A run that hangs is killed, and one bad upload doesn't stop the others.
 7. The worker never changes or removes an original.
+
+## Other rules
+- The dimensions in a request are trusted. The worker never opens a picture, so a missing original shows up as a failed run.
+- An upload's name is one file name of up to 255 bytes that doesn't begin with a dot. A size's name has only lower-case letters, digits, `-` and `_`.
+- A copy's file has its size's name and its original's extension.
+- A side is rounded to the nearest pixel, and is at least 1. A crop that's cut from a copy is widened to that copy's whole pixels, and such a crop is then only used whole.
+- A copy with as many pixels as the original is never a source.
+- Adding an upload that's in progress is refused. Adding a finished one makes its set again, and the earlier set stays until the new one is whole. On a disk that can't swap two folders, such as NFS, there's a moment between them with neither.
+- An add that a delete cancels gets no answer of its own. Deleting an unknown upload answers `deleted`.
+- A run fails if it writes no file or an empty one, or leaves a process running. When one run fails, the upload's others are stopped.
+- A run is stopped by SIGTERM, and by SIGKILL 2 seconds later, along with all that it started.
+- What a resizer prints is dropped, apart from its errors, which go to the worker's.
+- The worker exits with 1 if the resizer can't be started or the site stops taking answers by closing the pipe. It won't start if another worker has `--out`, or if `--out` and `--originals` overlap.
+- Blank lines and unknown fields in requests are ignored.
