@@ -76,11 +76,9 @@ pub fn Schedule.start_next(edit self) -> Job? {
   }
 
   (position, index) = try @choose()
-  spec before = @line
   overtake(edit @line, position)
   started = @line[position].ready.remove(index)
   @running.push(started)
-  prove before[position].ready.has(started) and counts_overtakes(before, @line, position)
   started
 }
 

@@ -56,6 +56,8 @@ pub fn Uploads.add(edit self, name: UploadName, original: Dimensions) {
   }
 
   upload = Upload { id, name, plan, jobs, is_made: List.filled(jobs.size, false) }
+
+  // allow(slow-guard): It looks only at this upload's few jobs.
   @schedule.join(id, upload.jobs_from(none))
   @by_id[id] = upload
   @ids[name] = id
