@@ -1,9 +1,14 @@
+import ./geometry { Axis }
 import ./presets { Mode }
+
+fn plan_for(upload: Str, sizes: Str) -> Plan {
+  original = Dimensions.read(upload) else panic("bad dimensions")
+  Plan.new(original, sizes.words().map(size => Preset.read(size) else panic("a bad size")))
+}
 
 // Lists each copy and its source, in the order of the plan.
 fn sources(upload: Str, sizes: Str) -> Text {
-  original = Dimensions.read(upload) else panic("bad dimensions")
-  plan = Plan.new(original, sizes.words().map(size => Preset.read(size) else panic("a bad size")))
+  plan = plan_for(upload, sizes)
   plan.steps
     .map(step => "{step.name}<{step.source.map(at => plan.steps[at].name) else "original"}")
     .join(" ")
@@ -45,13 +50,42 @@ test "a copy of a copy with a sliver has the sliver too" {
 
 type SmallSide = Int where 1 <= it <= 40
 
-// Follows the cuts back to the original, and returns the left and right edges that a copy really
-// has there. It goes by the cuts and the pixels alone, as a resizer does.
-fn real_edges(plan: Plan, picture: Size?) -> (F64, F64) {
-  step = plan.steps[picture else return (0.0, F64(plan.original.width))]
-  (left, right) = real_edges(plan, step.source)
-  pixel = (right - left) / F64(plan.view_at(step.source).across.pixels)
-  (left + F64(step.cut.across.start) * pixel, left + F64(step.cut.across.end) * pixel)
+type Direction = across | down
+
+fn along(view: View, direction: Direction) -> Axis {
+  if direction is :across { view.across } else { view.down }
+}
+
+// Follows the cuts back to the original, and returns the two edges that a copy really has there. It
+// goes by the cuts and the pixels alone, as a resizer does.
+fn real_edges(plan: Plan, picture: Size?, direction: Direction) -> (F64, F64) {
+  at = picture else return (0.0, F64(along(plan.view_at(none), direction).pixels))
+  step = plan.steps[at]
+  (start, end) = real_edges(plan, step.source, direction)
+  pixel = (end - start) / F64(along(plan.view_at(step.source), direction).pixels)
+  cut = if direction is :across { step.cut.across } else { step.cut.down }
+  (start + F64(cut.start) * pixel, start + F64(cut.end) * pixel)
+}
+
+// A copy lacks nothing at any of its four edges, and shows nothing more unless it has a sliver.
+fn expect_edges(plan: Plan, at: Size) {
+  for direction in Direction.all {
+    (start, end) = real_edges(plan, at, direction)
+    wanted = along(plan.steps[at].view, direction).span
+    for extra in [F64(wanted.start) - start, end - F64(wanted.end)] {
+      expect extra >= -1e-9 and (extra <= 1e-9 or not plan.steps[at].is_exact)
+    }
+  }
+}
+
+test "a chain of cuts loses nothing of a wide or a tall upload" {
+  sizes = "a=fit:24x24 b=crop:15x15 c=crop:11x5 d=crop:5x11 e=crop:4x3 f=crop:3x4 g=crop:1x1"
+  for width in 1..=40 {
+    for height in 1..=40 {
+      plan = plan_for("{width}x{height}", sizes)
+      for at in 0..plan.steps.size { expect_edges(plan, at) }
+    }
+  }
 }
 
 test "every size is planned, and a chain of cuts loses nothing" (
@@ -70,8 +104,7 @@ test "every size is planned, and a chain of cuts loses nothing" (
     at = plan.steps.find_where(step => step.name == preset.name) else panic("it isn't planned")
     view = preset.view_of(original)
     expect plan.steps[at].view == view
-    (left, right) = real_edges(plan, at)
-    expect left <= F64(view.across.span.start) + 1e-9 and right >= F64(view.across.span.end) - 1e-9
+    expect_edges(plan, at)
 
     // The original is read only if no copy between the two in size would do.
     expect (plan.steps[at].source is not none) == plan.steps.any(other => {
