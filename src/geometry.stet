@@ -42,6 +42,10 @@ pub Cut is Shown {
 }
 
 pub fn View.of_original(original: Dimensions) -> View {
+  claim result.across.span.start == 0 and result.down.span.start == 0
+  claim result.across.span.end == result.across.pixels == original.width
+  claim result.down.span.end == result.down.pixels == original.height
+
   View {
     across: Axis { span: Span { start: 0, end: original.width }, pixels: original.width },
     down: Axis { span: Span { start: 0, end: original.height }, pixels: original.height },
@@ -79,7 +83,26 @@ pub spec fn is_sound_cut(source: View, cut: Cut, part: View) -> Bool {
     and is_sound_span(source.down, cut.down, part.down)
 }
 
-// The same in the words of SPEC.md: the source isn't smaller, and lacks no part of the copy.
+// Both ends of the cut are just where `part` has them, so the copy has no sliver.
+pub spec fn is_exact_span(source: Axis, cut: Span, part: Axis) -> Bool {
+  shown = source.span.end - source.span.start
+  cut.start * shown == (part.span.start - source.span.start) * source.pixels
+    and cut.end * shown == (part.span.end - source.span.start) * source.pixels
+}
+
+pub spec fn is_exact_cut(source: View, cut: Cut, part: View) -> Bool {
+  is_exact_span(source.across, cut.across, part.across)
+    and is_exact_span(source.down, cut.down, part.down)
+}
+
+pub spec fn is_whole(cut: Cut, source: View) -> Bool {
+  cut.across.start == 0
+    and cut.across.end == source.across.pixels
+    and cut.down.start == 0
+    and cut.down.end == source.down.pixels
+}
+
+// A sound cut in the words of SPEC.md: the source isn't smaller, and lacks no part of the copy.
 pub proof fn sound_source_is_enough(source: Axis, cut: Span, part: Axis) {
   require is_sound_span(source, cut, part)
   claim source.pixels >= part.pixels
@@ -89,6 +112,8 @@ pub proof fn sound_source_is_enough(source: Axis, cut: Span, part: Axis) {
 fn Axis.cut_for(self, part: Axis) -> Span {
   require @covers(part)
   claim is_sound_span(self, result, part)
+  claim is_exact_span(self, result, part) == @cuts_exactly(part)
+  claim if part.span == @span { result.start == 0 and result.end == @pixels }
 
   Span {
     start: (part.span.start - @span.start) * @pixels / @span.length(),
@@ -100,6 +125,8 @@ fn Axis.cut_for(self, part: Axis) -> Span {
 pub fn View.cut_for(self, part: View) -> Cut {
   proved require @covers(part)
   claim is_sound_cut(self, result, part)
+  claim is_exact_cut(self, result, part) == @cuts_exactly(part)
+  claim if @shows_same_part(part) { is_whole(result, self) }
 
   Cut { across: @across.cut_for(part.across), down: @down.cut_for(part.down) }
 }

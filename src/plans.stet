@@ -1,5 +1,5 @@
 // Decides which copies of an upload are made from a larger copy, and which need the original.
-import ./geometry { Cut, Dimensions, View, is_sound_cut }
+import ./geometry { Cut, Dimensions, View, is_exact_cut, is_sound_cut, is_whole }
 import ./presets { Preset, PresetName }
 
 // How to make one copy: take `cut` out of the source, and shrink it to the view's dimensions.
@@ -22,13 +22,16 @@ spec fn is_sound(step: Step, original: Dimensions, steps: [Step], at: Int) -> Bo
   from < at
     and from < steps.size
     and is_cut_from(steps[from].view, step)
-    and (steps[from].is_exact
-      or (steps[from].view.shows_same_part(step.view) and not step.is_exact))
+    and (steps[from].is_exact or (is_whole(step.cut, steps[from].view) and not step.is_exact))
 }
 
 spec fn is_cut_from(source: View, step: Step) -> Bool {
   is_sound_cut(source, step.cut, step.view)
-    and (source.cuts_exactly(step.view) or not step.is_exact)
+    and (is_exact_cut(source, step.cut, step.view) or not step.is_exact)
+}
+
+pub spec fn makes(step: Step, preset: Preset, original: Dimensions) -> Bool {
+  step.name == preset.name and step.view == preset.view_of(original)
 }
 
 // Positions in a copy with a sliver are slightly off, so it's only ever used whole.
@@ -38,6 +41,11 @@ fn Step.can_supply(self, view: View) -> Bool {
 
 pub fn Plan.new(original: Dimensions, wanted: [Preset]) -> Plan {
   claim result.original == original and result.steps.size == wanted.size
+
+  // Every size is planned.
+  claim every preset in wanted {
+    any step in result.steps { makes(step, preset, original) }
+  }
 
   var plan = Plan { original, steps: [] }
 
