@@ -63,39 +63,97 @@ test "an upload that leaves frees the line at once, but its memory only when its
 
 type Need = Int where 0 <= it <= 10
 type Patience = Int where 0 <= it <= 3
-type Event = arrive(Need, Need) | end_run(u8)
+type Event = arrive(List<Need>) | make_source(u8, Need) | leave(u8) | end_run(u8)
+
+// What someone who only watches the calls knows. Uploads are numbered as they come.
+type Watcher {
+  limits: Limits,
+  present: List<Int> = [],
+  waiting: List<Job> = [],
+  running: List<Job> = [],
+  passed: List<Int> = [],
+  jobs_seen: Size = 0,
+}
+
+fn Watcher.new_job(edit self, upload: Int, bytes: Size) -> Job {
+  job = Job { upload, step: @jobs_seen, bytes }
+  @jobs_seen += 1
+  @waiting.push(job)
+  job
+}
+
+fn Watcher.apply(edit self, event: Event, edit schedule: Schedule) {
+  match event {
+    :arrive(needs) => {
+      upload = @passed.size
+      @passed.push(0)
+      @present.push(upload)
+      schedule.join(upload, needs.first_items(3).map(bytes => @new_job(upload, bytes)))
+    }
+    :make_source(pick, bytes) => if not @present.is_empty() {
+      schedule.offer(@new_job(@present[Int(pick) % @present.size], bytes))
+    }
+    :leave(pick) => if not @present.is_empty() {
+      upload = @present.remove(Int(pick) % @present.size)
+      @waiting.retain(job => job.upload != upload)
+      schedule.leave(upload)
+    }
+    :end_run(pick) => if not @running.is_empty() {
+      schedule.finish(@running.remove(Int(pick) % @running.size))
+    }
+  }
+
+  while schedule.start_next() is some(started) { @see_start(started) }
+  for job in @waiting { expect @has_reason_to_wait(job) }
+}
+
+fn Watcher.is_waiting(self, upload: Int) -> Bool { @waiting.any(job => job.upload == upload) }
+fn Watcher.free_bytes(self) -> Int { @limits.budget - @running.sum(job => job.bytes) }
+
+fn Watcher.see_start(edit self, started: Job) {
+  @running.push(@waiting.remove(@waiting.find(started) else panic("it wasn't waiting")))
+  for earlier in 0..started.upload {
+    if @is_waiting(earlier) { @passed[earlier] += 1 }
+  }
+
+  expect @free_bytes() >= 0 and @running.size <= @limits.max_jobs
+  expect @passed.all(times => times <= @limits.max_overtakes)
+}
+
+fn Watcher.has_reason_to_wait(self, job: Job) -> Bool {
+  job.bytes > @free_bytes() or @running.size == @limits.max_jobs or any earlier in 0..job.upload {
+    @is_waiting(earlier) and @passed[earlier] == @limits.max_overtakes
+  }
+}
+
+fn watch(events: [Event], max_overtakes: Size, max_jobs: JobCount) -> Watcher {
+  var schedule = line_of([], max_overtakes, max_jobs)
+  var watcher = Watcher { limits: Limits { budget: 10, max_jobs, max_overtakes } }
+  for event in events { watcher.apply(event, edit schedule) }
+  while not watcher.running.is_empty() { watcher.apply(:end_run(0), edit schedule) }
+  expect watcher.waiting.is_empty()
+  watcher
+}
 
 test "counted from outside, the limits hold and every job runs once" (
   max_overtakes: Patience,
+  has_few_slots: Bool,
   events: List<Event>,
 ) {
-  var schedule = line_of([], max_overtakes)
-  var waiting = List<Job>(), running = List<Job>(), passed = List<Int>()
+  _ = watch(events, max_overtakes, if has_few_slots { 2 } else { 99 })
+}
 
-  // The extra events let all that's left finish.
-  for event in events + List.filled(2 * events.size, Event.end_run(0)) {
-    match event {
-      :arrive(first, second) => {
-        upload = passed.size
-        jobs = [Job { upload, step: 0, bytes: first }, Job { upload, step: 1, bytes: second }]
-        schedule.join(upload, jobs)
-        waiting.extend(jobs)
-        passed.push(0)
-      }
-      :end_run(pick) => if not running.is_empty() {
-        schedule.finish(running.remove(Int(pick) % running.size))
-      }
-    }
-
-    while schedule.start_next() is some(started) {
-      running.push(waiting.remove(waiting.find(started) else panic("it wasn't waiting")))
-      for earlier in 0..started.upload {
-        if waiting.any(job => job.upload == earlier) { passed[earlier] += 1 }
-      }
-    }
-
-    expect running.sum(job => job.bytes) <= 10 and passed.all(times => times <= max_overtakes)
-  }
-
-  expect waiting.is_empty()
+test "an upload's count lasts its whole stay, and stands still while it waits for a source" {
+  events: List<Event> = [
+    :arrive([5]),
+    :arrive([6]),  // Upload 1 waits,
+    :arrive([1]),  // and is passed once.
+    :end_run(0),
+    :arrive([1]),         // Now its job is running, so this passes nobody.
+    :make_source(1, 10),  // It waits again,
+    :leave(0),
+    :arrive([1]),  // and is passed for the last time.
+    :arrive([1]),
+  ]
+  expect watch(events, 2, 99).passed == [0, 2, 0, 0, 0, 0]
 }
