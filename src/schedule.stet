@@ -12,7 +12,11 @@ data Place { upload: Int, ready: List<Job>, overtaken: Size = 0 }
 
 fn Place.is_waiting(self) -> Bool { not @ready.is_empty() }
 
-pub type Schedule { pub readonly limits: Limits, line: List<Place>, running: List<Job> }
+pub type Schedule {
+  pub readonly limits: Limits,
+  line: List<Place>,
+  pub readonly running: List<Job>,
+}
   // The estimated memory of running jobs never exceeds the budget.
   claim @running.sum(job => job.bytes) <= @limits.budget
   claim @running.size <= @limits.max_jobs
@@ -22,14 +26,42 @@ pub type Schedule { pub readonly limits: Limits, line: List<Place>, running: Lis
   claim every place in @line {
     every job in place.ready { job.bytes <= @limits.budget and job.upload == place.upload }
   }
+  // Uploads are numbered as they come, so those behind one in line are just the later ones.
+  claim every later in 0..@line.size {
+    every earlier in 0..later { @line[earlier].upload < @line[later].upload }
+  }
+  // No job is held twice.
+  claim has_no_repeats(@running)
+  claim every place in @line {
+    has_no_repeats(place.ready) and every job in place.ready { not @running.has(job) }
+  }
   claim every method { @limits == old @limits }
+
+pub spec fn has_no_repeats(jobs: [Job]) -> Bool {
+  every later in 0..jobs.size {
+    every earlier in 0..later { jobs[earlier] != jobs[later] }
+  }
+}
+
+pub spec fn Schedule.has_waiting(self, job: Job) -> Bool {
+  any place in @line { place.ready.has(job) }
+}
+
+pub spec fn Schedule.is_all_before(self, upload: Int) -> Bool {
+  every place in @line { place.upload < upload }
+}
 
 pub fn Schedule.new(limits: Limits) -> Schedule { Schedule { limits, line: [], running: [] } }
 
 // Puts a new upload at the back of the line.
 pub fn Schedule.join(edit self, upload: Int, ready: [Job]) {
   require every job in ready { job.bytes <= @limits.budget and job.upload == upload }
+  proved require @is_all_before(upload) and has_no_repeats(ready)
+  proved require every job in ready { not @running.has(job) }
   claim @line == old @line + [Place { upload, ready }] and @running == old @running
+  claim every job: Job {
+    @has_waiting(job) == ((old self).has_waiting(job) or ready.has(job))
+  }
 
   @line.push(Place { upload, ready })
 }
@@ -37,9 +69,15 @@ pub fn Schedule.join(edit self, upload: Int, ready: [Job]) {
 // Adds a job whose source has just been made. Its upload keeps its place and its count.
 pub fn Schedule.offer(edit self, job: Job) {
   require job.bytes <= @limits.budget
+  proved require not @has_waiting(job) and not @running.has(job)
   claim @line.size == (old @line).size and @running == old @running
   claim every at, place in old @line {
     @line[at].upload == place.upload and @line[at].overtaken == place.overtaken
+  }
+
+  // The job joins the waiting ones, and they all stay.
+  claim every other: Job {
+    @has_waiting(other) == ((old self).has_waiting(other) or other == job)
   }
 
   @line[@position_of(job.upload)].ready.push(job)
@@ -50,6 +88,10 @@ pub fn Schedule.leave(edit self, upload: Int) {
   claim @running == old @running
   claim any at, place in old @line {
     place.upload == upload and @line == (old @line)[..at] + (old @line)[at + 1..]
+  }
+
+  claim every job: Job {
+    @has_waiting(job) == ((old self).has_waiting(job) and job.upload != upload)
   }
 
   _ = @line.remove(@position_of(upload))
@@ -67,6 +109,13 @@ pub fn Schedule.start_next(edit self) -> Job? {
   claim if result is some(job) {
     any at, place in old @line {
       place.ready.has(job) and counts_overtakes(old @line, @line, at)
+    }
+  }
+
+  // The job leaves the waiting ones, and the others stay.
+  claim if result is some(job) {
+    every other: Job {
+      @has_waiting(other) == ((old self).has_waiting(other) and other != job)
     }
   }
 
@@ -112,6 +161,9 @@ fn overtake(edit line: List<Place>, position: Size) {
 pub fn Schedule.finish(edit self, job: Job) {
   claim @running.sum(each => each.bytes) == (old @running).sum(each => each.bytes) - job.bytes
   claim @running.size == (old @running).size - 1 and @line == old @line
+  claim every other: Job {
+    @running.has(other) == ((old @running).has(other) and other != job)
+  }
 
   _ = @running.remove(@running.find(job) else panic("the job isn't running"))
 }
