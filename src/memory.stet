@@ -21,9 +21,23 @@ pub type BytesPerPixel = Int where 1 <= it <= 1 << 56
 
 pub data Estimator { overhead: Size, bytes_per_pixel: BytesPerPixel }
 
-// A run holds all of its source, however little it cuts out, and the copy. For the largest uploads
-// that's more than an Int holds.
+// The estimate as README.md gives it. A run holds all of its source, however little it cuts out,
+// and the copy.
+pub spec fn estimate(options: Estimator, plan: Plan, step: Step) -> Int {
+  source_pixels = match step.source {
+    some(at) => if plan.steps.get(at) is some(source) { pixels_of(source) } else { 0 }
+    none => plan.original.width * plan.original.height
+  }
+
+  options.overhead + options.bytes_per_pixel * (source_pixels + pixels_of(step))
+}
+
+spec fn pixels_of(step: Step) -> Int { step.view.across.pixels * step.view.down.pixels }
+
+// For the largest uploads, this is more than an Int holds.
 pub fn Estimator.bytes_for(self, plan: Plan, step: Step) -> i128 {
+  claim result == estimate(self, plan, step)
+
   pixels = i128(plan.view_at(step.source).area()) + step.view.area()
   pixels * @bytes_per_pixel + @overhead
 }

@@ -1,14 +1,14 @@
 // The uploads in progress. This turns each one's plan into jobs, and gives a job to the schedule
 // once its source exists.
 import ./geometry { Dimensions }
-import ./memory { Estimator }
+import ./memory { Estimator, estimate }
 import ./messages { UploadName }
 import ./plans { Plan }
 import ./presets { Preset }
 import ./schedule { Job, Limits, Schedule }
 
 // An id is never used again, so the last runs of a deleted upload can't be taken for those of a new
-// one with its name. `jobs` and `is_made` have an item for each step of the plan.
+// one with its name.
 pub type Upload {
   pub readonly id: Int,
   pub readonly name: UploadName,
@@ -16,8 +16,28 @@ pub type Upload {
   jobs: List<Job>,
   is_made: List<Bool>,
 }
+  claim @jobs.size == @plan.steps.size and @is_made.size == @plan.steps.size
+  claim every at, job in @jobs { job.upload == @id and job.step == at }
+  claim every at, step in @plan.steps {
+    if @is_made[at] and step.source is some(from) { @is_made.get(from) == true }
+  }
+
+pub spec fn Upload.has_copy(self, step: Int) -> Bool { @is_made.get(step) == true }
+
+// The job is one of this upload's. Its source exists, and its copy doesn't yet.
+pub spec fn Upload.needs(self, job: Job) -> Bool {
+  @jobs.get(job.step) == job
+    and not @has_copy(job.step)
+    and @plan.steps.get(job.step) is some(step)
+    and if step.source is some(from) { @has_copy(from) } else { true }
+}
 
 fn Upload.jobs_from(self, source: Size?) -> List<Job> {
+  claim schedule.has_no_repeats(result)
+  claim every job: Job {
+    result.has(job) == (@jobs.get(job.step) == job and @plan.steps[job.step].source == source)
+  }
+
   @jobs.filter(job => @plan.steps[job.step].source == source)
 }
 
@@ -25,11 +45,43 @@ pub data TooLarge { bytes: i128, budget: Size }
 
 pub type Uploads {
   sizes: List<Preset>,
-  estimator: Estimator,
-  schedule: Schedule,
-  by_id: Map<Int, Upload> = Map(),
+  pub readonly estimator: Estimator,
+  pub readonly schedule: Schedule,
+  pub readonly by_id: Map<Int, Upload> = Map(),
   ids: Map<Text, Int> = Map(),
   next_id: Int = 0,
+}
+  claim every id, upload in @by_id {
+    upload.id == id and id < @next_id and @ids.get(upload.name) == id
+  }
+  claim every name, id in @ids { @by_id.get(id) is some(upload) and upload.name == name }
+  claim @schedule.is_all_before(@next_id)
+  // A job's bytes are the estimate for its step.
+  claim every _, upload in @by_id { upload.is_estimated_by(@estimator) }
+  // A job waits or runs only while its upload needs it, apart from a removed upload's last runs.
+  claim every job: Job {
+    if @schedule.has_waiting(job) { @needs(job) }
+  }
+  claim every job in @schedule.running {
+    job.upload < @next_id and (@needs(job) or not @by_id.has(job.upload))
+  }
+  claim every method {
+    @estimator == old @estimator and @schedule.limits == old @schedule.limits
+  }
+
+spec fn Upload.is_estimated_by(self, estimator: Estimator) -> Bool {
+  every at, job in @jobs {
+    @plan.steps.get(at) is some(step) and job.bytes == estimate(estimator, @plan, step)
+  }
+}
+
+pub spec fn Uploads.needs(self, job: Job) -> Bool {
+  @by_id.get(job.upload) is some(upload) and upload.needs(job)
+}
+
+// The job's run has ended, and what came of it hasn't been noted yet.
+pub spec fn Uploads.awaits_outcome(self, job: Job) -> Bool {
+  @needs(job) and not @schedule.has_waiting(job) and not @schedule.running.has(job)
 }
 
 pub fn Uploads.new(sizes: [Preset], estimator: Estimator, limits: Limits) -> Uploads {
@@ -64,16 +116,42 @@ pub fn Uploads.add(edit self, name: UploadName, original: Dimensions) {
   @next_id += 1
 }
 
-pub fn Uploads.start_next(edit self) -> Job? { @schedule.start_next() }
+pub fn Uploads.start_next(edit self) -> Job? {
+  claim identical(@by_id, old @by_id)
+  claim if result is none { @schedule == old @schedule }
+  claim if result is some(job) {
+    @needs(job) and @schedule.running == old @schedule.running + [job]
+  }
+
+  @schedule.start_next()
+}
 
 // Frees the memory of a run that has ended in any way, even if its upload is gone.
-pub fn Uploads.finish(edit self, job: Job) { @schedule.finish(job) }
+pub fn Uploads.finish(edit self, job: Job) {
+  claim identical(@by_id, old @by_id)
+  claim @awaits_outcome(job) == @by_id.has(job.upload)
+
+  @schedule.finish(job)
+}
 
 // Notes that a job's copy exists, and returns true if its upload now has them all.
 pub fn Uploads.mark_made(edit self, job: Job) -> Bool {
+  proved require @awaits_outcome(job)
+
   edit upload = @by_id[job.upload]
   upload.is_made[job.step] = true
-  for next in upload.jobs_from(job.step) { @schedule.offer(next) }
+  released = upload.jobs_from(job.step)
+  spec before = @schedule
+  for done, next in released {
+    invariant @schedule.running == before.running and @schedule.limits == before.limits
+    invariant @schedule.is_all_before(@next_id)
+    invariant every other: Job {
+      @schedule.has_waiting(other) == (before.has_waiting(other) or released[..done].has(other))
+    }
+
+    @schedule.offer(next)
+  }
+
   not upload.is_made.has(false)
 }
 

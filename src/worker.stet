@@ -98,6 +98,8 @@ pub fn Worker.handle_ended_runs(edit self) {
 }
 
 fn Worker.record(edit self, job: Job, outcome: resizer.Outcome) {
+  proved require @uploads.awaits_outcome(job) or not @uploads.by_id.has(job.upload)
+
   upload = @uploads.get(job.upload) else return  // It was canceled while this job ran.
   if outcome is :failed(reason) {
     return @give_up(job.upload, "{folders.file_name(upload, job.step)}: {reason}")
@@ -107,6 +109,8 @@ fn Worker.record(edit self, job: Job, outcome: resizer.Outcome) {
 }
 
 fn Worker.accept_copy(edit self, upload: Upload, job: Job) {
+  proved require @uploads.awaits_outcome(job)
+
   // An upload is announced only after its set has been published.
   claim before Worker.announce(_, announced) { Folders.publish(_, announced) returned _ }
 
