@@ -8,6 +8,8 @@ import ./worker { Worker }
 
 // Works until the input has ended and every request has its answer, or until it's canceled.
 pub fn run(edit work: Worker) {
+  proved require work.uploads.has_lost_no_job()
+
   work_and_print(edit work) catch e {
     work.shut_down()
     if tasks.is_canceled() { return }  // A signal cut a write short.
@@ -20,6 +22,8 @@ pub fn run(edit work: Worker) {
 // Answers are printed by a task of their own, through a queue that never fills. So a site that's
 // slow to read them can't hold up a delete, or the killing of a run.
 fn work_and_print(edit work: Worker) {
+  proved require work.uploads.has_lost_no_job()
+
   _ = queue.Queue<Text>.new(system.no_limit).with_handle(
     output => tasks.all(
       () => {
@@ -34,6 +38,8 @@ fn work_and_print(edit work: Worker) {
 }
 
 fn handle_events(edit work: Worker, print: fn(take Text)) {
+  proved require work.uploads.has_lost_no_job()
+
   var lines = streams.LineReader.new(system.no_limit), has_input_ended = false
   while not (has_input_ended and work.is_idle()) {
     (_, input) = tasks.race(() => work.wait_for_run(), () => next_input(has_input_ended))

@@ -79,23 +79,65 @@ pub spec fn Uploads.needs(self, job: Job) -> Bool {
   @by_id.get(job.upload) is some(upload) and upload.needs(job)
 }
 
+pub spec fn Uploads.is_complete(self, id: Int) -> Bool {
+  @by_id.get(id) is some(upload)
+    and every step in 0..upload.plan.steps.size { upload.has_copy(step) }
+}
+
 // The job's run has ended, and what came of it hasn't been noted yet.
 pub spec fn Uploads.awaits_outcome(self, job: Job) -> Bool {
   @needs(job) and not @schedule.has_waiting(job) and not @schedule.running.has(job)
 }
 
+// Each job that lacks only memory or a slot is in the schedule, where its overtakes are counted.
+pub spec fn Uploads.has_lost_no_job(self) -> Bool {
+  every job: Job { not @awaits_outcome(job) }
+}
+
+// The same, apart from one job whose run has just ended.
+pub spec fn Uploads.has_lost_no_job_but(self, ended: Job) -> Bool {
+  every job: Job { job == ended or not @awaits_outcome(job) }
+}
+
 pub fn Uploads.new(sizes: [Preset], estimator: Estimator, limits: Limits) -> Uploads {
   require not sizes.is_empty()
+  claim result.estimator == estimator and result.schedule.limits == limits
+  claim result.by_id.is_empty() and result.schedule.running.is_empty()
 
   Uploads { sizes, estimator, schedule: Schedule.new(limits) }
 }
 
-pub fn Uploads.id_of(self, name: Str) -> Int? { @ids.get(name) }
+pub fn Uploads.id_of(self, name: Str) -> Int? {
+  claim every id, upload in @by_id { (upload.name == name) == (result == id) }
+
+  @ids.get(name)
+}
+
 pub fn Uploads.get(self, id: Int) -> read Upload? { @by_id.get(id) }
 pub fn Uploads.running_jobs(self, id: Int) -> List<Job> { @schedule.running_jobs(id) }
 
 pub fn Uploads.add(edit self, name: UploadName, original: Dimensions) {
   require @id_of(name) is none
+  claim @schedule.running == old @schedule.running
+  claim if (old self).has_lost_no_job() { @has_lost_no_job() }
+
+  // An upload is turned away only if one of its jobs is larger than the whole budget.
+  spec planned = Plan.new(original, old @sizes)
+  claim fails == any step in planned.steps {
+    estimate(@estimator, planned, step) > @schedule.limits.budget
+  }
+
+  claim if fails { identical(self, old self) }
+  claim if succeeds {
+    @by_id.get(old @next_id) is some(upload)
+      and upload.name == name
+      and upload.plan == planned
+      and not upload.is_made.has(true)
+  }
+
+  claim every other: Int {
+    other == old @next_id or @by_id.get(other) == (old @by_id).get(other)
+  }
 
   id = @next_id
   plan = Plan.new(original, @sizes)
@@ -118,6 +160,7 @@ pub fn Uploads.add(edit self, name: UploadName, original: Dimensions) {
 
 pub fn Uploads.start_next(edit self) -> Job? {
   claim identical(@by_id, old @by_id)
+  claim if (old self).has_lost_no_job() { @has_lost_no_job() }
   claim if result is none { @schedule == old @schedule }
   claim if result is some(job) {
     @needs(job) and @schedule.running == old @schedule.running + [job]
@@ -130,6 +173,7 @@ pub fn Uploads.start_next(edit self) -> Job? {
 pub fn Uploads.finish(edit self, job: Job) {
   claim identical(@by_id, old @by_id)
   claim @awaits_outcome(job) == @by_id.has(job.upload)
+  claim if (old self).has_lost_no_job() { @has_lost_no_job_but(job) }
 
   @schedule.finish(job)
 }
@@ -137,6 +181,21 @@ pub fn Uploads.finish(edit self, job: Job) {
 // Notes that a job's copy exists, and returns true if its upload now has them all.
 pub fn Uploads.mark_made(edit self, job: Job) -> Bool {
   proved require @awaits_outcome(job)
+  claim @schedule.running == old @schedule.running
+  claim if (old self).has_lost_no_job_but(job) { @has_lost_no_job() }
+  claim every other: Int {
+    other == job.upload or @by_id.get(other) == (old @by_id).get(other)
+  }
+
+  claim (old @by_id).get(job.upload) is some(before)
+    and @by_id.get(job.upload) is some(after)
+    and after.name == before.name
+    and after.plan == before.plan
+    and every step: Int {
+      after.has_copy(step) == (before.has_copy(step) or step == job.step)
+    }
+
+  claim result == @is_complete(job.upload)
 
   edit upload = @by_id[job.upload]
   upload.is_made[job.step] = true
@@ -157,6 +216,13 @@ pub fn Uploads.mark_made(edit self, job: Job) -> Bool {
 
 // Forgets an upload, and those of its jobs that haven't started.
 pub fn Uploads.remove(edit self, id: Int) -> Upload {
+  claim (old @by_id).get(id) == result and not @by_id.has(id) and @id_of(result.name) is none
+  claim every other: Int { other == id or @by_id.get(other) == (old @by_id).get(other) }
+  claim @schedule.running == old @schedule.running
+  claim every job: Job {
+    @awaits_outcome(job) == ((old self).awaits_outcome(job) and job.upload != id)
+  }
+
   upload = @by_id.swap_remove(id) else panic("the upload isn't in progress")
   @ids.swap_remove(upload.name)
   @schedule.leave(id)

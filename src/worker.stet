@@ -9,7 +9,7 @@ import ./schedule { Job }
 import ./uploads { Upload, Uploads }
 
 pub type Worker {
-  uploads: Uploads,
+  pub readonly uploads: Uploads,
   folders: Folders,
   resizer: Resizer,
   runs: Children<Job>,
@@ -34,6 +34,8 @@ pub fn Worker.shut_down(edit self) {
 fn log_leftovers(cause: io.Error) { Log.line("thumbnails: can't remove drafts: {cause}") }
 
 pub fn Worker.handle_line(edit self, number: Size, line: [u8]) {
+  claim if (old @uploads).has_lost_no_job() { @uploads.has_lost_no_job() }
+
   if line.trim().is_empty() { return }
   request = messages.parse_request(line) catch e { return @refuse(number, "{e}") }
   match request {
@@ -68,7 +70,13 @@ fn Worker.delete(edit self, name: UploadName) {
 }
 
 pub fn Worker.start_runs(edit self) {
+  // So no upload is overtaken without that being counted.
+  proved require @uploads.has_lost_no_job()
+  claim @uploads.has_lost_no_job()
+
   while @uploads.start_next() is some(job) {
+    invariant @uploads.has_lost_no_job()
+
     @start_run(job) catch e {
       @uploads.finish(job)
       @give_up(job.upload, "{e}")
@@ -89,7 +97,12 @@ fn Worker.start_run(edit self, job: Job) {
 }
 
 pub fn Worker.handle_ended_runs(edit self) {
+  proved require @uploads.has_lost_no_job()
+  claim if succeeds { @uploads.has_lost_no_job() }
+
   while @runs.next() is some(event) {
+    invariant @uploads.has_lost_no_job()
+
     :exited(job, run) = event else panic("a run has no pipes")
     @uploads.finish(job)
     @record(job, resizer.outcome_of(run))
@@ -99,6 +112,7 @@ pub fn Worker.handle_ended_runs(edit self) {
 
 fn Worker.record(edit self, job: Job, outcome: resizer.Outcome) {
   proved require @uploads.awaits_outcome(job) or not @uploads.by_id.has(job.upload)
+  claim if (old @uploads).has_lost_no_job_but(job) { @uploads.has_lost_no_job() }
 
   upload = @uploads.get(job.upload) else return  // It was canceled while this job ran.
   if outcome is :failed(reason) {
@@ -134,6 +148,10 @@ fn Worker.announce(edit self, upload: Upload) {
 }
 
 fn Worker.give_up(edit self, id: Int, reason: Str) {
+  claim every job: Job {
+    @uploads.awaits_outcome(job) == ((old @uploads).awaits_outcome(job) and job.upload != id)
+  }
+
   upload = @cancel(id)
   @answers.push(:failed(Failure { upload: upload.name, reason }))
 }
