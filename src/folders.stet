@@ -47,6 +47,21 @@ pub fn Folders.draft(self, upload: Upload, step: Size) -> Path {
   "{@drafts(upload.id)}/{file_name(upload, step)}"
 }
 
+// A step reads its source's draft, or else the original, and writes its own draft.
+pub spec fn Folders.are_files_of(
+  self,
+  source: Path,
+  target: Path,
+  upload: Upload,
+  at: Size,
+) -> Bool {
+  step = upload.plan.steps.get(at) else return false
+  identical(target, @draft(upload, at)) and match step.source {
+    some(from) => identical(source, @draft(upload, from))
+    none => identical(source, @original(upload.name))
+  }
+}
+
 pub fn Folders.prepare_drafts(self, id: Int) { io.make_folders(@drafts(id), durable: false) }
 pub fn Folders.remove_drafts(self, id: Int) { io.remove_tree(@drafts(id), durable: false) }
 pub fn Folders.remove_all_drafts(self) { io.remove_tree(@work()) }

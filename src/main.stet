@@ -9,7 +9,7 @@ import ./memory { Amount, BytesPerPixel, Estimator }
 import ./plans { Plan }
 import ./presets { Preset }
 import ./resizer { Resizer }
-import ./schedule { JobCount, Limits }
+import ./schedule { JobCount, Limits, Schedule }
 import ./uploads { Uploads }
 import ./worker { Worker }
 
@@ -54,6 +54,13 @@ Work is cli.Cli {
   memory as "--memory BYTES"
 }
 
+// So the claims on these functions cover every run that starts, and all memory that's freed.
+claim never uses Exec.spawn except [Resizer.start]
+claim never uses Resizer.start except [Worker.start_next_run]
+claim never uses Schedule.start_next except [Worker.start_next_run]
+claim never uses Schedule.finish except [Worker.start_next_run, Worker.handle_ended_runs]
+claim never uses Uploads.mark_made except [Worker.handle_ended_runs]
+
 // So the claim on accept_copy covers every announcement.
 claim never uses Worker.announce except [Worker.accept_copy]
 
@@ -68,6 +75,13 @@ fn print_plan(plan: Plan, estimator: Estimator) {
 }
 
 fn run_worker(work: Work, sizes: [Preset], estimator: Estimator) {
+  // The limits are those of the command line.
+  claim before Schedule.new(limits) {
+    limits.budget == work.memory.bytes
+      and limits.max_jobs == work.jobs
+      and limits.max_overtakes == work.overtakes
+  }
+
   layout = Folders.open(work.originals.path(), work.out.path())
   limits = Limits { budget: work.memory.bytes, max_jobs: work.jobs, max_overtakes: work.overtakes }
   command = Resizer { program: work.resizer, timeout: work.timeout }

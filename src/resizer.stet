@@ -21,10 +21,11 @@ pub CannotStart is Shown {
 }
 
 pub fn Resizer.start(self, source: Path, target: Path, step: Step) -> exec.StartResult {
+  // A tree ends only when all that it started is gone too, and so has given back its memory.
+  claim before exec.start(_, options) { options.group is :tree(_) }
+
   program = @program.setting()
   geometry: List<Text> = ["{step.cut}", "{step.view.dimensions()}"]
-
-  // A tree ends only when all that it started is gone too, and so has given back its memory.
   exec.start(
     "{program} {any_argument(source)} {any_argument(target)} {any_argument(geometry)}",
     exec.Start { error: :inherit, group: :tree(0s) },

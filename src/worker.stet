@@ -1,11 +1,13 @@
 // Acts on each request from the site and on each run that ends.
 import children { Children }
+import exec
 import io
 import ./folders { Folders }
 import ./geometry { Dimensions }
+import ./memory { estimate }
 import ./messages { Answer, CopyFile, Failure, Named, NewUpload, Refusal, UploadName, WholeSet }
 import ./resizer { Resizer }
-import ./schedule { Job }
+import ./schedule { Job, Schedule }
 import ./uploads { Upload, Uploads }
 
 pub type Worker {
@@ -15,6 +17,10 @@ pub type Worker {
   runs: Children<Job>,
   answers: List<Answer> = [],
 }
+  claim every method {
+    @uploads.schedule.limits == old @uploads.schedule.limits
+      and @uploads.estimator == old @uploads.estimator
+  }
 
 pub fn Worker.new(take queue: Uploads, take layout: Folders, command: Resizer) -> Worker {
   Worker { uploads: queue, folders: layout, resizer: command, runs: Children<Job>.new(0) }
@@ -74,15 +80,51 @@ pub fn Worker.start_runs(edit self) {
   proved require @uploads.has_lost_no_job()
   claim @uploads.has_lost_no_job()
 
-  while @uploads.start_next() is some(job) {
-    invariant @uploads.has_lost_no_job()
+  while @start_next_run() {}
+}
 
-    @start_run(job) catch e {
-      @uploads.finish(job)
-      @give_up(job.upload, "{e}")
-      @tidy(job.upload)
+// Returns false if the schedule admits no job.
+fn Worker.start_next_run(edit self) -> Bool {
+  claim if (old @uploads).has_lost_no_job() { @uploads.has_lost_no_job() }
+
+  // Each run is of one job that the schedule has just admitted, at the estimate for its step. It
+  // does that step of an upload that's in progress, from a source that has been made.
+  claim Schedule.start_next.calls.size <= 1 and exec.start.calls.size <= 1
+  claim before Resizer.start(_, source, target, step) {
+    any Uploads.start_next(queue) returned some(job) {
+      queue.schedule.running.has(job)
+        and queue.by_id.get(job.upload) is some(upload)
+        and upload.needs(job)
+        and step == upload.plan.steps[job.step]
+        and job.bytes == estimate(queue.estimator, upload.plan, step)
+        and (old @folders).are_files_of(source, target, upload, job.step)
     }
   }
+
+  // The run is watched under that job, with the time limit, until it's gone.
+  claim Resizer.start never called or Children.add called
+  claim before Children<Job>.add(_, watched, _, timeout, stop) {
+    last Uploads.start_next returned some(job)
+      and watched == job
+      and timeout == (old @resizer).timeout
+      and stop.after_kill == forever
+  }
+
+  // The job's memory is freed here only if its run was never started.
+  claim before Schedule.finish(_, freed) {
+    last Uploads.start_next returned some(job) and freed == job
+  }
+
+  claim Schedule.finish never called or exec.start never called
+
+  job = @uploads.start_next() else return false
+  @start_run(job) catch e {
+    @uploads.finish(job)
+    @give_up(job.upload, "{e}")
+    @tidy(job.upload)
+  }
+
+  true
 }
 
 fn Worker.start_run(edit self, job: Job) {
@@ -99,6 +141,19 @@ fn Worker.start_run(edit self, job: Job) {
 pub fn Worker.handle_ended_runs(edit self) {
   proved require @uploads.has_lost_no_job()
   claim if succeeds { @uploads.has_lost_no_job() }
+
+  // A job's memory is freed only once its run is gone.
+  claim before Schedule.finish(_, job) {
+    last Children<Job>.next returned some(:exited(ended, _)) and ended == job
+  }
+
+  // A copy counts as made only if its own run ended well, and left nothing running.
+  claim before Uploads.mark_made(_, job) {
+    last Children<Job>.next returned some(:exited(ended, run))
+      and ended == job
+      and run.status is :exited(0)
+      and run.complete
+  }
 
   while @runs.next() is some(event) {
     invariant @uploads.has_lost_no_job()
