@@ -1,11 +1,14 @@
-// Where the pictures are. An upload's copies are drafted in OUT/.work/ID, and that folder becomes
-// OUT/NAME in one rename, so the site never sees part of a set.
+// Where the pictures are. An upload's copies are drafted in OUT/.work/SESSION-ID, and that folder
+// becomes OUT/NAME in one rename, so the site never sees part of a set.
+import clock
 import error
 import io
 import ./messages { UploadName }
 import ./uploads { Upload }
 
-pub type Folders { originals: Path, out: Path, _lock: io.Lock }
+// Ids begin at 0 in every worker. `session` is random, so that a run that has outlived an earlier
+// worker can't write into this one's drafts.
+pub type Folders { originals: Path, out: Path, session: Int, _lock: io.Lock }
 
 // Takes over `out` until the result is dropped, and clears away the drafts of an earlier worker.
 pub fn Folders.open(originals: Path, out: Path) -> Folders {
@@ -21,7 +24,7 @@ pub fn Folders.open(originals: Path, out: Path) -> Folders {
     fail error.other("another worker is using --out")
   }
 
-  opened = Folders { originals, out, _lock: lock }
+  opened = Folders { originals, out, session: clock.random_id(Int.max_value()), _lock: lock }
   opened.remove_all_drafts()
   opened
 }
@@ -39,7 +42,7 @@ pub fn file_name(upload: Upload, step: Size) -> Text {
 }
 
 fn Folders.work(self) -> Path { "{@out}/.work" }
-fn Folders.drafts(self, id: Int) -> Path { "{@work()}/{id}" }
+fn Folders.drafts(self, id: Int) -> Path { "{@work()}/{@session}-{id}" }
 fn Folders.published(self, name: UploadName) -> Path { "{@out}/{name}" }
 pub fn Folders.original(self, name: UploadName) -> Path { "{@originals}/{name}" }
 

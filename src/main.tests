@@ -86,9 +86,14 @@ fn events(output: Str) -> Text {
   all.join(", ")
 }
 
+// A draft's path is given without its random session, as in .work/0/large.
 fn files_in_out() -> Text {
   paths = main_host().edit_disk(disk => disk.files.keys())
-  paths.filter_map(path => path.strip_prefix("out/")).sorted().join(" ")
+  paths.filter_map(path => path.strip_prefix("out/")).map(without_session).sorted().join(" ")
+}
+
+fn without_session(path: Str) -> Text {
+  if path.strip_prefix(".work/")?.cut('-') is some((_, some(rest))) { ".work/{rest}" } else { path }
 }
 
 test "copies are made from one another, and announced with their dimensions" with scenarios {
