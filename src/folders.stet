@@ -44,6 +44,7 @@ pub fn file_name(upload: Upload, step: Size) -> Text {
 fn Folders.work(self) -> Path { "{@out}/.work" }
 fn Folders.drafts(self, id: Int) -> Path { "{@work()}/{@session}-{id}" }
 fn Folders.published(self, name: UploadName) -> Path { "{@out}/{name}" }
+fn Folders.trash(self, name: UploadName) -> Path { "{@work()}/trash/{name}" }
 pub fn Folders.original(self, name: UploadName) -> Path { "{@originals}/{name}" }
 
 pub fn Folders.draft(self, upload: Upload, step: Size) -> Path {
@@ -80,22 +81,39 @@ pub fn Folders.publish(self, upload: Upload) {
   drafts = @drafts(upload.id)
   target = @published(upload.name)
   io.sync_tree(drafts)
-  if io.exists(target) {
-    if io.swap(drafts, target) { return }
-    @unpublish(upload.name)  // This disk can't swap folders, so there's a moment with no set.
+  if not io.exists(target) { return io.rename(drafts, target) }
+  if not io.swap(drafts, target) { @replace_without_swap(upload) }
+}
+
+// There's a moment with no set. If the new one can't be moved in, the earlier one is put back.
+fn Folders.replace_without_swap(self, upload: Upload) {
+  target = @published(upload.name)
+  trash = @trash(upload.name)
+  {
+    @move_to_trash(upload.name)
+    io.rename(@drafts(upload.id), target)
+  } catch e {
+    as_cleanup(() => if not io.exists(target) { io.rename(trash, target) })
+    fail e
   }
 
-  io.rename(drafts, target)
+  // On NFS this fails while the site has a copy open, which is no reason to fail the upload.
+  io.remove_tree(trash, durable: false) catch e { log_leftovers(e) }
 }
 
 // Removes an upload's set, if it has one. It's moved away first, so that it goes all at once.
 pub fn Folders.unpublish(self, name: UploadName) {
-  // An earlier try may have moved the set, and been stopped before it synced.
-  if not io.exists(@published(name)) { return io.sync(@out) }
-
-  trash: Path = "{@work()}/trash"
-  io.make_folders(@work())
-  io.remove_tree(trash, durable: false)
-  io.rename(@published(name), trash)
-  io.remove_tree(trash)
+  // An earlier try may have moved the set, and been stopped before it synced or removed it.
+  if io.exists(@published(name)) { @move_to_trash(name) } else { io.sync(@out) }
+  if io.exists(@trash(name)) { io.remove_tree(@trash(name)) }
 }
+
+// Each name has its own place there, so a set that can't be removed holds up no other.
+fn Folders.move_to_trash(self, name: UploadName) {
+  io.make_folders("{@work()}/trash")
+  io.remove_tree(@trash(name), durable: false)
+  io.rename(@published(name), @trash(name))
+}
+
+// Leftovers only take up space, and the next worker removes them.
+pub fn log_leftovers(cause: io.Error) { Log.line("thumbnails: can't remove drafts: {cause}") }

@@ -40,6 +40,7 @@ test "a copy is named for its size, with the original's extension" {
 }
 
 test "a set is published, replaced and removed" {
+  Fs.supports_swaps = each(true, false)
   site = open_site()
   site.publish(draft(site, ["L", "S"]))
   expect visible_set() == "L S"
@@ -77,4 +78,55 @@ test "whenever the power fails, a set is whole or absent, and what was finished 
   if Int(changes) % 64 == 63 { expect finished == 3 }  // So the cuts reach every change.
   Disk.restart(Int(lost))
   expect states[finished..finished + 2].has(visible_set())
+}
+
+test "without swaps, a power cut may leave no set, but never a part or a mix" (lost: u8) {
+  Fs.supports_swaps = false
+  site = open_site()
+  site.publish(draft(site, ["L", "S"]))
+  upload = draft(site, ["L2", "S2"])
+  changes = each(0..=24)
+  Fs.power_loss_after = changes
+  is_published = try_publish(site, upload)
+  if changes == 24 { expect is_published }  // So the cuts reach every change.
+  Disk.restart(Int(lost))
+  seen = visible_set()
+  expect seen == "L2 S2" or (not is_published and (seen == "L S" or seen == "no set"))
+}
+
+fn try_publish(site: Folders, upload: Upload) -> Bool {
+  site.publish(upload) catch _ { return false }
+  true
+}
+
+test "whichever call fails while a set is replaced, the site is left with a whole one" {
+  Fs.supports_swaps = each(true, false)
+  site = open_site()
+  site.publish(draft(site, ["L", "S"]))
+  upload = draft(site, ["L2", "S2"])
+  calls = each(0..=120)
+  Fs.failing_calls = [calls]
+  is_published = try_publish(site, upload)
+  if calls == 120 { expect not Fs.failing_calls.is_empty() }  // So the faults reach every call.
+  Fs.failing_calls = []
+  expect visible_set() == "L2 S2" or (not is_published and visible_set() == "L S")
+
+  // A delete takes the earlier set too, wherever that was left.
+  site.remove_drafts(upload.id)
+  site.unpublish("a.png")
+  expect Fs.files.is_empty()
+}
+
+test "whichever call fails in a delete, sending it again leaves no copy" {
+  site = open_site()
+  site.publish(draft(site, ["L", "S"]))
+  calls = each(0..=120)
+  Fs.failing_calls = [calls]
+  site.unpublish("a.png") catch _ {
+    expect visible_set() == "L S" or visible_set() == "no set"
+    site.unpublish("a.png")
+  }
+
+  if calls == 120 { expect not Fs.failing_calls.is_empty() }  // So the faults reach every call.
+  expect Fs.files.is_empty()
 }

@@ -227,6 +227,23 @@ test "when one run fails, the upload's others are stopped" with scenarios {
   })
 }
 
+test "on a disk that can't swap folders, a set is replaced only once the new one is whole"
+    with scenarios {
+  with_site(() => {
+    main_host().edit_disk(disk => { disk.supports_swaps = false })
+    process = start_command("{work_line} --memory 1M")
+    process.type_text(add("a"))
+    wait(3s)
+    scenarios.write_file("in/a", "new")
+    process.type_text(add("a"))
+    wait(1.5s)
+    expect read_file("out/a/large") == "a > 400x200+0+0 200x100"
+    wait(1s)
+    expect read_file("out/a/large") == "new > 400x200+0+0 200x100"
+    expect events(process.stdout()) == "ready a, ready a" and files_in_out() == "a/icon a/large"
+  })
+}
+
 test "a failing disk isn't passed off as ready or as deleted" with scenarios {
   with_site(() => {
     process = start_command("{work_line} --memory 100000")

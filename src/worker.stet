@@ -1,8 +1,7 @@
 // Acts on each request from the site and on each run that ends.
 import children { Children }
 import exec
-import io
-import ./folders { Folders }
+import ./folders { Folders, log_leftovers }
 import ./geometry { Dimensions }
 import ./memory { estimate }
 import ./messages { Answer, CopyFile, Failure, Named, NewUpload, Refusal, UploadName, WholeSet }
@@ -35,9 +34,6 @@ pub fn Worker.shut_down(edit self) {
   @runs.stop_all()
   as_cleanup(() => @folders.remove_all_drafts() catch e { log_leftovers(e) })
 }
-
-// Leftover drafts only take up space, and the next worker removes them.
-fn log_leftovers(cause: io.Error) { Log.line("thumbnails: can't remove drafts: {cause}") }
 
 pub fn Worker.handle_line(edit self, number: Size, line: [u8]) {
   claim if (old @uploads).has_lost_no_job() { @uploads.has_lost_no_job() }
