@@ -70,14 +70,50 @@ pub fn Folders.prepare_drafts(self, id: Int) { io.make_folders(@drafts(id), dura
 pub fn Folders.remove_drafts(self, id: Int) { io.remove_tree(@drafts(id), durable: false) }
 pub fn Folders.remove_all_drafts(self) { io.remove_tree(@work()) }
 
+// The disk has shown a file with something in it, where this step's run was to write.
+spec fn Folders.has_seen_draft(self, upload: Upload, step: Size) -> Bool {
+  any io.stat(path) returned some(file) {
+    identical(path, @draft(upload, step)) and file.kind is :file and file.size > 0
+  }
+}
+
+// Every copy has been seen among the drafts, and they've been synced.
+spec fn Folders.is_whole(self, upload: Upload) -> Bool {
+  (every step in 0..upload.plan.steps.size { @has_seen_draft(upload, step) })
+    and any io.sync_tree(folder) returned _ { identical(folder, @drafts(upload.id)) }
+}
+
+spec fn Folders.is_publishing(self, from: Path, to: Path, upload: Upload) -> Bool {
+  identical(from, @drafts(upload.id)) and identical(to, @published(upload.name))
+}
+
 pub fn Folders.check_draft(self, upload: Upload, step: Size) {
+  claim if succeeds { @has_seen_draft(upload, step) }
+
   is_written = io.stat(@draft(upload, step)) is some(file) and file.kind is :file and file.size > 0
   if not is_written { fail MissingCopy { file: file_name(upload, step) } }
 }
 
 // Puts an upload's whole set in place, durably. An earlier set may be left where the drafts were.
 pub fn Folders.publish(self, upload: Upload) {
-  for step in 0..upload.plan.steps.size { @check_draft(upload, step) }
+  // Nothing is moved, not even an earlier set, until the new one is whole.
+  claim before io.rename(_, _, _) { @is_whole(upload) }
+  claim before io.swap(_, _, _) { @is_whole(upload) }
+
+  // It succeeds only if the drafts have taken the upload's name, durably.
+  claim if succeeds {
+    (any io.rename(from, to, durable) returned _ { @is_publishing(from, to, upload) and durable })
+      or any io.swap(from, to, durable) returned true {
+        @is_publishing(from, to, upload) and durable
+      }
+  }
+
+  for step in 0..upload.plan.steps.size {
+    invariant every done in 0..step { @has_seen_draft(upload, done) }
+
+    @check_draft(upload, step)
+  }
+
   drafts = @drafts(upload.id)
   target = @published(upload.name)
   io.sync_tree(drafts)
@@ -103,9 +139,26 @@ fn Folders.replace_without_swap(self, upload: Upload) {
 
 // Removes an upload's set, if it has one. It's moved away first, so that it goes all at once.
 pub fn Folders.unpublish(self, name: UploadName) {
+  // It succeeds only if the set has been moved to the trash or wasn't there, and the trash has then
+  // been emptied of it.
+  claim if succeeds {
+    is_absent(@published(name)) or any io.rename(from, to, durable) returned _ {
+      identical(from, @published(name)) and identical(to, @trash(name)) and durable
+    }
+  }
+
+  claim if succeeds {
+    is_absent(@trash(name))
+      or last io.remove_tree(removed, _) returned _ and identical(removed, @trash(name))
+  }
+
   // An earlier try may have moved the set, and been stopped before it synced or removed it.
   if io.exists(@published(name)) { @move_to_trash(name) } else { io.sync(@out) }
   if io.exists(@trash(name)) { io.remove_tree(@trash(name)) }
+}
+
+spec fn is_absent(path: Path) -> Bool {
+  any io.exists(asked) returned false { identical(asked, path) }
 }
 
 // Each name has its own place there, so a set that can't be removed holds up no other.

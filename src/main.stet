@@ -6,6 +6,7 @@ import ./event_loop
 import ./folders { Folders }
 import ./geometry { Dimensions }
 import ./memory { Amount, BytesPerPixel, Estimator }
+import ./messages { WholeSet }
 import ./plans { Plan }
 import ./presets { Preset }
 import ./resizer { Resizer }
@@ -61,7 +62,9 @@ claim never uses Schedule.start_next except [Worker.start_next_run]
 claim never uses Schedule.finish except [Worker.start_next_run, Worker.handle_ended_runs]
 claim never uses Uploads.mark_made except [Worker.handle_ended_runs]
 
-// So the claim on accept_copy covers every announcement.
+// So the claims on accept_copy cover every set that's published, and every announcement.
+claim never uses Folders.publish except [Worker.accept_copy]
+claim never uses WholeSet.new except [Worker.announce]
 claim never uses Worker.announce except [Worker.accept_copy]
 
 fn print_plan(plan: Plan, estimator: Estimator) {

@@ -22,11 +22,17 @@ pub type Answer =
   | not_deleted(Failure)
   | refused(Refusal)  // The request changed nothing.
 
-pub data WholeSet { upload: UploadName, copies: List<CopyFile> }
+pub type WholeSet { pub readonly upload: UploadName, pub readonly copies: List<CopyFile> }
 pub data CopyFile { file: Text, width: Side, height: Side }
 pub data Failure { upload: UploadName, reason: Text }
 pub data Refusal { line: Size, reason: Text }
 
+// This is the only way to make a `ready` answer, so that a claim can say who may.
+pub fn WholeSet.new(upload: UploadName, take copies: List<CopyFile>) -> WholeSet {
+  WholeSet { upload, copies }
+}
+
+WholeSet is Json
 Request is Json { tag = :member("do") }
 Answer is Json { tag = :member("event") }
 

@@ -174,10 +174,21 @@ fn Worker.record(edit self, job: Job, outcome: resizer.Outcome) {
 }
 
 fn Worker.accept_copy(edit self, upload: Upload, job: Job) {
-  proved require @uploads.awaits_outcome(job)
+  proved require @uploads.awaits_outcome(job) and @uploads.by_id.get(job.upload) == upload
 
   // An upload is announced only after its set has been published.
   claim before Worker.announce(_, announced) { Folders.publish(_, announced) returned _ }
+
+  // A set is published only for an upload in progress, once each of its runs has ended well.
+  claim before Folders.publish(_, published) {
+    any Uploads.mark_made(queue, _) returned _ {
+      queue.by_id.get(published.id) is some(current)
+        and current.name == published.name
+        and current.plan == published.plan
+        and queue.is_complete(published.id)
+        and every run in queue.schedule.running { run.upload != published.id }
+    }
+  }
 
   @folders.check_draft(upload, job.step)
   is_whole = @uploads.mark_made(job)
@@ -189,13 +200,18 @@ fn Worker.accept_copy(edit self, upload: Upload, job: Job) {
 }
 
 fn Worker.announce(edit self, upload: Upload) {
+  // The answer names the upload, and has a copy for each step of its plan.
+  claim @answers.last() is some(:ready(set))
+    and set.upload == upload.name
+    and set.copies.size == upload.plan.steps.size
+
   var copies = List<CopyFile>()
   for at, step in upload.plan.steps {
     Dimensions { width, height } = step.view.dimensions()
     copies.push(CopyFile { file: folders.file_name(upload, at), width, height })
   }
 
-  @answers.push(:ready(WholeSet { upload: upload.name, copies }))
+  @answers.push(:ready(WholeSet.new(upload.name, copies)))
 }
 
 fn Worker.give_up(edit self, id: Int, reason: Str) {
