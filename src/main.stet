@@ -62,6 +62,9 @@ claim never uses Schedule.start_next except [Worker.start_next_run]
 claim never uses Schedule.finish except [Worker.start_next_run, Worker.handle_ended_runs]
 claim never uses Uploads.mark_made except [Worker.handle_ended_runs]
 
+// So nothing but a request can bring a deleted upload back.
+claim never uses Uploads.add except [Worker.handle_line]
+
 // So the claims on accept_copy cover every set that's published, and every announcement.
 claim never uses Folders.publish except [Worker.accept_copy]
 claim never uses WholeSet.new except [Worker.announce]

@@ -68,6 +68,11 @@ pub type Uploads {
   claim every method {
     @estimator == old @estimator and @schedule.limits == old @schedule.limits
   }
+  // An upload that has been removed never comes back.
+  claim every method {
+    @next_id >= old @next_id
+      and every id, _ in @by_id { (old @by_id).has(id) or id >= old @next_id }
+  }
 
 spec fn Upload.is_estimated_by(self, estimator: Estimator) -> Bool {
   every at, job in @jobs {

@@ -38,6 +38,15 @@ pub fn Worker.shut_down(edit self) {
 pub fn Worker.handle_line(edit self, number: Size, line: [u8]) {
   claim if (old @uploads).has_lost_no_job() { @uploads.has_lost_no_job() }
 
+  // Each delete is carried out, and only another add brings the name back.
+  claim every messages.parse_request(_) returned request {
+    if request is :delete(named) { @uploads.id_of(named.upload) is none }
+  }
+
+  claim before Uploads.add(_, name, _) {
+    last messages.parse_request returned :add(new) and new.upload == name
+  }
+
   if line.trim().is_empty() { return }
   request = messages.parse_request(line) catch e { return @refuse(number, "{e}") }
   match request {
@@ -59,6 +68,25 @@ fn Worker.add(edit self, new: NewUpload) {
 }
 
 fn Worker.delete(edit self, name: UploadName) {
+  // The upload is no longer in progress, so nothing more is started or announced for it. Others are
+  // left alone.
+  claim every _, upload in @uploads.by_id { upload.name != name }
+  claim every id, upload in old @uploads.by_id {
+    upload.name == name or @uploads.by_id.get(id) == upload
+  }
+
+  // Each of its runs is told to stop.
+  claim every job in old @uploads.schedule.running {
+    if (old @uploads).by_id.get(job.upload) is some(upload) and upload.name == name {
+      Children<Job>.stop(_, job) called
+    }
+  }
+
+  // The answer is `deleted` just if its set has been removed.
+  claim @answers.size == (old @answers).size + 1
+  claim (@answers.last() == :deleted(Named { upload: name }))
+    == (Folders.unpublish(_, name) returned _)
+
   if @uploads.id_of(name) is some(id) {
     _ = @cancel(id)
     @tidy(id)
@@ -225,7 +253,17 @@ fn Worker.give_up(edit self, id: Int, reason: Str) {
 
 // Drops an upload's waiting jobs, and begins to stop its runs.
 fn Worker.cancel(edit self, id: Int) -> Upload {
-  for job in @uploads.running_jobs(id) { @runs.stop(job) }
+  claim every job in old @uploads.schedule.running {
+    if job.upload == id { Children<Job>.stop(_, job) called }
+  }
+
+  running = @uploads.running_jobs(id)
+  for done, job in running {
+    invariant every stopped in running[..done] { Children<Job>.stop(_, stopped) called }
+
+    @runs.stop(job)
+  }
+
   @uploads.remove(id)
 }
 
