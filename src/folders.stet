@@ -3,6 +3,7 @@
 import clock
 import error
 import io
+import system { components_of }
 import ./messages { UploadName }
 import ./uploads { Upload }
 
@@ -12,6 +13,15 @@ pub type Folders { originals: Path, out: Path, session: Int, _lock: io.Lock }
 
 // Takes over `out` until the result is dropped, and clears away the drafts of an earlier worker.
 pub fn Folders.open(originals: Path, out: Path) -> Folders {
+  claim if succeeds {
+    identical(result.originals, originals) and identical(result.out, out)
+  }
+
+  // Nothing is changed until it's known that neither folder holds the other.
+  claim before io.make_folders(_, _) { is_outside(originals, out) and is_outside(out, originals) }
+  claim before io.remove_tree(_, _) { is_outside(originals, out) and is_outside(out, originals) }
+  claim if succeeds { is_outside(originals, out) and is_outside(out, originals) }
+
   if io.stat(originals)?.kind != :folder { fail error.other("--originals isn't a folder") }
 
   // Otherwise a delete could remove originals, or a set of copies could replace them.
@@ -29,6 +39,12 @@ pub fn Folders.open(originals: Path, out: Path) -> Folders {
   opened
 }
 
+spec fn is_outside(path: Path, folder: Path) -> Bool {
+  any io.is_within(inner, outer) returned false {
+    identical(inner, path) and identical(outer, folder)
+  }
+}
+
 pub data MissingCopy { file: Text }
 
 pub MissingCopy is Shown {
@@ -41,14 +57,35 @@ pub fn file_name(upload: Upload, step: Size) -> Text {
   if upload.name.cut_last('.') is (_, some(extension)) { "{size}.{extension}" } else { size }
 }
 
-fn Folders.work(self) -> Path { "{@out}/.work" }
-fn Folders.drafts(self, id: Int) -> Path { "{@work()}/{@session}-{id}" }
+// The path begins with the folder's names, and only goes down from there. An invalid path counts,
+// since it names no file.
+spec fn is_below(path: Path, folder: Path) -> Bool {
+  names = components_of(path.bytes)
+  above = components_of(folder.bytes)
+  path.bytes == "\0"
+    or (above.is_prefix_of(names) and every at in above.size..names.size { names[at] != ".." })
+}
+
+pub spec fn Folders.is_in_out(self, path: Path) -> Bool { is_below(path, @out) }
+
+// The prover can follow `inside`, as it can't a path in quotes.
+fn below(folder: Path, name: Str) -> Path {
+  claim is_below(result, folder)
+  claim if folder.bytes == "\0" { result.bytes == "\0" }
+
+  folder.inside(name) else panic("the worker's own names are valid")
+}
+
+fn Folders.work(self) -> Path { below(@out, ".work") }
+fn Folders.drafts(self, id: Int) -> Path { below(@work(), "{@session}-{id}") }
 fn Folders.published(self, name: UploadName) -> Path { "{@out}/{name}" }
 fn Folders.trash(self, name: UploadName) -> Path { "{@work()}/trash/{name}" }
 pub fn Folders.original(self, name: UploadName) -> Path { "{@originals}/{name}" }
 
 pub fn Folders.draft(self, upload: Upload, step: Size) -> Path {
-  "{@drafts(upload.id)}/{file_name(upload, step)}"
+  claim @is_in_out(result)
+
+  below(@drafts(upload.id), file_name(upload, step))
 }
 
 // A step reads its source's draft, or else the original, and writes its own draft.

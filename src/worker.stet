@@ -125,6 +125,9 @@ fn Worker.start_next_run(edit self) -> Bool {
     }
   }
 
+  // A run's target is below --out, which holds no original.
+  claim before Resizer.start(_, _, target, _) { (old @folders).is_in_out(target) }
+
   // The run is watched under that job, with the time limit, until it's gone.
   claim Resizer.start never called or Children.add called
   claim before Children<Job>.add(_, watched, _, timeout, stop) {
