@@ -55,13 +55,52 @@ fn fake_resize() -> u8 {
   0
 }
 
+// The same, but first it adds up what all the living runs need, itself included, and notes the sum
+// in loads/. Each run holds a lock in runs/ for as long as its process lasts.
+fn watched_resize() -> u8 {
+  [source, _, _, size] = Env.args() else return 2
+  bytes = pixels_in(io.read_text("{source}")) + pixels_in("{size}")
+  for folder in ["runs", "loads"] { io.make_folders("./{folder}") }
+  name = "{Random.below(1 << 60)}-{bytes}"
+  _alive = io.lock("runs/{name}")
+  living = io.list_names("runs").filter(run => is_locked("runs/{run}"))
+  total = living.sum(run => run.cut('-').1?.to_int() else panic("a bad name"))
+  io.save("loads/{living.size} {total}", "", durable: false)
+  fake_resize()
+}
+
+fn is_locked(path: Path) -> Bool {
+  _ = io.lock(path, 0s, shared: true) catch io.Error { reason: :busy, .. } { return true }
+  false
+}
+
+// An original holds its name, and a copy ends with its dimensions.
+fn pixels_in(picture: Str) -> Int {
+  if Picture.from_name(picture) is some(original) { return original.width * 200 }
+  size = Dimensions.read(picture.words().last() else "") else panic("a picture has no dimensions")
+  size.width * size.height
+}
+
+// How many runs were alive as each one began, and what they needed.
+fn loads() -> List<(Int, Int)> {
+  paths = main_host().edit_disk(disk => disk.files.keys())
+  paths.filter_map(path => {
+    (runs, bytes) = (try path.strip_prefix("loads/")).cut(' ')
+    (try runs.to_int(), try (try bytes).to_int())
+  })
+}
+
+fn resize_by(program: Str) -> u8 {
+  (if program == "watched" { watched_resize() } else { fake_resize() }) catch _ { 1 }
+}
+
 fn hang() { _ = sockets.ignore_signals([:term], () => tasks.sleep(24h)) }
 
 // Each original holds its own name.
 const originals: List<Text> = ["a", "b", "c", "d", "giant", "broken", "blank", "stuck"]
 
 fn with_site(scene: fn()) {
-  scenarios.run(main, autostart: false, other_programs: _ => fake_resize() catch _ { 1 }, () => {
+  scenarios.run(main, autostart: false, other_programs: program => resize_by(program), () => {
     for name in originals { scenarios.write_file("in/{name}", name) }
     scene()
   })
@@ -338,13 +377,35 @@ table Picture | width: Int {
   stuck       | 100
 }
 
+const watched_line = work_line.replace("resizer resize", "resizer watched")
+
+test "seen from the runs, the budget is used to the byte, and a killed run still counts"
+    with scenarios {
+  // The two runs of stuck need 60,100 bytes, and the first ones of a and b 100,000 and 8,000.
+  (options, most) = each(
+    ("--memory 160100", 160_100),
+    ("--memory 160099", 100_000),
+    ("--memory 1M --jobs 2", 108_000),
+  )
+  with_site(() => {
+    process = start_command("{watched_line} {options}")
+    process.type_text(add("stuck", 100))
+    wait(0.5s)
+    process.type_text(delete("stuck") + add("a") + add("b", 20))
+    process.close_input()
+    expect process.wait_for_exit(1m) == 0 and loads().map(load => load.1).max() == most
+    expect events(process.stdout()).split_text(", ").list().sorted()
+      == ["deleted stuck", "ready a", "ready b"]
+  })
+}
+
 type SiteStep = send(Picture) | retract(Picture) | pause
 
 test "in any mix of adds and deletes, the sets on disk are those that the answers tell of" (
   steps: List<SiteStep>,
 ) with scenarios {
   with_site(() => {
-    process = start_command("{work_line} --memory 250000 --timeout 3s --overtakes 1")
+    process = start_command("{watched_line} --memory 250000 --timeout 3s --overtakes 1")
     var wanted = Set<Text>()
     for step in steps {
       match step {
@@ -371,5 +432,7 @@ test "in any mix of adds and deletes, the sets on disk are those that the answer
     }
 
     expect files_in_out() == files.join(" ")
+    expect loads().all(((runs, bytes)) => runs <= 4 and bytes <= 250_000)
+    expect originals.all(name => read_file("in/{name}") == name)
   })
 }
