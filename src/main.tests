@@ -225,6 +225,31 @@ test "a resizer that can't start stops the worker, and fails no upload" with sce
   })
 }
 
+test "a resizer that isn't a program stops the worker too" with scenarios {
+  with_site(() => {
+    Exec.register("resize", exec.Script { runnable: false })
+    stderr = "thumbnails: can't start the resizer: it isn't a program\n"
+    expect run_command("{work_line} --memory 1M", input: add("a"))
+      == CommandResult { exit_code: 1, stderr }
+  })
+}
+
+test "a job whose folder can't be made gives its memory back" with scenarios {
+  with_site(() => {
+    process = start_command("{work_line} --memory 100000")
+    wait(1s)
+    scenarios.write_file("out/.work", "a file in the way")
+    process.type_text(add("a"))
+    wait(1s)
+    scenarios.remove_file("out/.work")
+    process.type_text(add("b"))
+    wait(3s)
+    expect events(process.stdout()) == "failed a, ready b" and Exec.calls.count(is_run) == 2
+  })
+}
+
+fn is_run(words: [Text]) -> Bool { words[0] == "resize" }
+
 test "a run that hangs is killed, and has its memory until then" with scenarios {
   with_site(() => {
     process = start_command("{work_line} --memory 100000 --timeout 10s")
@@ -333,6 +358,35 @@ test "after a power cut, what was announced is there, and the rest can be sent a
     expect events(run_command("{work_line} --memory 1M", input: add("b")).stdout) == "ready b"
     expect files_in_out() == "a/icon a/large b/icon b/large"
     expect read_file("out/a/large") == "a > 400x200+0+0 200x100"
+  })
+}
+
+// Names the original that an upload's whole set was made from. Any other set fails the test.
+fn set_of(name: Str) -> Text? {
+  large = read_file("out/{name}/large")
+  expect read_file("out/{name}/icon") == large.map(text => "{text} > 100x100+50+0 10x10")
+  (try large).strip_suffix(" > 400x200+0+0 200x100") else panic("a copy is cut short")
+}
+
+test "whatever fails, each set is whole or absent, and each answer stays true" with scenarios {
+  can_swap = each(true, false)
+  with_site(() => {
+    main_host().edit_disk(disk => { disk.supports_swaps = can_swap })
+    line = "{work_line} --memory 1M"
+    expect events(run_command(line, input: add("a") + add("b")).stdout) == "ready a, ready b"
+    scenarios.write_file("in/a", "new")
+    requests = add("a") + delete("b") + add("c")
+    answers = events(simulate(() => run_command(line, input: requests)).stdout)
+    scenarios.power_loss()
+
+    expect set_of("a") == "new" or not answers.contains("ready a")
+    expect set_of("a") is not none or not can_swap
+    expect set_of("b") is none or not answers.split_text(", ").has("deleted b")
+    expect set_of("c") == "c" or not answers.contains("ready c")
+
+    // Sending it all again finishes the work.
+    expect events(run_command(line, input: requests).stdout) == "deleted b, ready a, ready c"
+    expect files_in_out() == "a/icon a/large c/icon c/large" and set_of("a") == "new"
   })
 }
 

@@ -1,5 +1,6 @@
 #!/bin/sh
-# Checks that a timeout, a delete and SIGTERM each end a real run, and all that it started.
+# Checks that a timeout, a delete and SIGTERM each end a real run, and all that it started, and that
+# a run which ends badly isn't taken for a copy.
 set -e
 
 # It ignores SIGTERM, and so does the process that it starts.
@@ -48,3 +49,15 @@ code=0
 wait $! || code=$?
 [ "$code" = 143 ]
 expect_stopped_with ''
+
+# These write a copy, and then leave a process behind or are killed.
+printf '#!/bin/sh\necho partial > "$2"\nsleep 100 &\necho $! > pid\n' > careless
+printf '#!/bin/sh\necho partial > "$2"\necho $$ > pid\nkill -9 $$\n' > killed
+chmod +x careless killed
+options='work --originals in --out out --memory 1G --size a=fit:9x9'
+
+"$PROGRAM" $options --resizer ./careless < requests > answers
+expect_stopped_with '{"event":"failed","upload":"x","reason":"a: the resizer left a process running"}'
+
+"$PROGRAM" $options --resizer ./killed < requests > answers
+expect_stopped_with '{"event":"failed","upload":"x","reason":"a: the resizer was killed by signal 9"}'
