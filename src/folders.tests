@@ -1,3 +1,4 @@
+import file_details
 import system { Disks, FakeDisk }
 import ./geometry { Dimensions }
 import ./memory { Estimator }
@@ -117,7 +118,7 @@ test "whichever call fails while a set is replaced, the site is left with a whol
   expect Fs.files.is_empty()
 }
 
-test "whichever call fails in a delete, sending it again leaves no copy" {
+test "whichever call fails in a delete, sending it again leaves no copy" (lost: u8) {
   site = open_site()
   site.publish(draft(site, ["L", "S"]))
   calls = each(0..=120)
@@ -129,4 +130,21 @@ test "whichever call fails in a delete, sending it again leaves no copy" {
 
   if calls == 120 { expect not Fs.failing_calls.is_empty() }  // So the faults reach every call.
   expect Fs.files.is_empty()
+  Fs.failing_calls = []
+  Disk.restart(Int(lost))
+  expect visible_set() == "no set"
+}
+
+test "an earlier set that can't be removed holds up neither its successor nor another upload" {
+  Fs.supports_swaps = false
+  site = open_site()
+  site.publish(draft(site, ["L", "S"]))
+  io.make_folders("out/a.png/pinned")
+  io.save("out/a.png/pinned/file", "")
+  file_details.chmod("out/a.png/pinned", 0x140)  // Nothing in it may be removed.
+  site.publish(draft(site, ["L2", "S2"]))
+  expect visible_set() == "L2 S2"
+  io.make_folders("out/b.png")
+  site.unpublish("b.png")
+  expect site.unpublish("a.png") fails io.Error { reason: :denied, .. }
 }

@@ -58,6 +58,7 @@ Work is cli.Cli {
 // So the claims on these functions cover every run that starts, and all memory that's freed.
 claim never uses Exec.spawn except [Resizer.start]
 claim never uses Resizer.start except [Worker.start_next_run]
+claim never uses Schedule.new except [Uploads.new]
 claim never uses Schedule.start_next except [Worker.start_next_run]
 claim never uses Schedule.finish except [Worker.start_next_run, Worker.handle_ended_runs]
 claim never uses Uploads.mark_made except [Worker.handle_ended_runs]
@@ -81,13 +82,6 @@ fn print_plan(plan: Plan, estimator: Estimator) {
 }
 
 fn run_worker(work: Work, sizes: [Preset], estimator: Estimator) {
-  // The limits are those of the command line.
-  claim before Schedule.new(limits) {
-    limits.budget == work.memory.bytes
-      and limits.max_jobs == work.jobs
-      and limits.max_overtakes == work.overtakes
-  }
-
   layout = Folders.open(work.originals.path(), work.out.path())
   limits = Limits { budget: work.memory.bytes, max_jobs: work.jobs, max_overtakes: work.overtakes }
   command = Resizer { program: work.resizer, timeout: work.timeout }
@@ -102,6 +96,20 @@ fn run_worker(work: Work, sizes: [Preset], estimator: Estimator) {
 }
 
 fn main() -> u8 {
+  // The sizes, the estimate and the limits are those of the command line.
+  claim Uploads.new.calls.size <= 1
+  claim before Uploads.new(sizes, estimator, limits) {
+    any cli.read<Options>(_, _, _, _, _) returned given {
+      given.command is :work(work)
+        and sizes == given.sizes
+        and estimator.overhead == given.overhead.bytes
+        and estimator.bytes_per_pixel == given.bytes_per_pixel
+        and limits.budget == work.memory.bytes
+        and limits.max_jobs == work.jobs
+        and limits.max_overtakes == work.overtakes
+    }
+  }
+
   options = cli.read<Options>("thumbnails") catch e { return cli.report(e) }
   estimator = Estimator {
     overhead: options.overhead.bytes,

@@ -283,6 +283,19 @@ test "a delete at any moment leaves nothing of the upload, and spares the others
   })
 }
 
+test "a delete removes the drafts of an upload that has no run at the moment" with scenarios {
+  with_site(() => {
+    // The giant waits for its memory, while b passes it once. So b's second job has to wait too.
+    process = start_command("{work_line} --memory 8020000 --overtakes 1")
+    process.type_text(add("stuck") + add("giant", 4000, 2000) + add("b"))
+    wait(5s)
+    expect files_in_out() == ".work/2/large"
+    process.type_text(delete("b"))
+    wait(0.1s)
+    expect events(process.stdout()) == "deleted b" and files_in_out() == ""
+  })
+}
+
 test "a deleted upload's run is killed, and a namesake waits for its memory" with scenarios {
   with_site(() => {
     process = start_command("{work_line} --memory 100000")
@@ -321,6 +334,25 @@ test "on a disk that can't swap folders, a set is replaced only once the new one
     wait(1s)
     expect read_file("out/a/large") == "new > 400x200+0+0 200x100"
     expect events(process.stdout()) == "ready a, ready a" and files_in_out() == "a/icon a/large"
+  })
+}
+
+test "SIGTERM in the middle of replacing a set without a swap leaves a set" with scenarios {
+  delay = 50ms * each(0..=40)
+  with_site(() => {
+    main_host().edit_disk(disk => { disk.supports_swaps = false })
+    process = start_command("{work_line} --memory 1M")
+    process.type_text(add("a"))
+    wait(3s)
+    process.type_text(add("a"))
+    wait(1.9s)
+    scenarios.set_disk_fault(:slow(100ms), optional: true)
+    wait(delay)
+
+    // So the signals reach every call.
+    if delay == 2s { expect events(process.stdout()) == "ready a, ready a" }
+    process.signal(:term)
+    expect process.wait_for_exit(10s) == 143 and files_in_out() == "a/icon a/large"
   })
 }
 

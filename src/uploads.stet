@@ -106,7 +106,7 @@ pub spec fn Uploads.has_lost_no_job_but(self, ended: Job) -> Bool {
 
 pub fn Uploads.new(sizes: [Preset], estimator: Estimator, limits: Limits) -> Uploads {
   require not sizes.is_empty()
-  claim result.estimator == estimator and result.schedule.limits == limits
+  claim result.sizes == sizes and result.estimator == estimator and result.schedule.limits == limits
   claim result.by_id.is_empty() and result.schedule.running.is_empty()
 
   Uploads { sizes, estimator, schedule: Schedule.new(limits) }

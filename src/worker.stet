@@ -272,6 +272,9 @@ fn Worker.cancel(edit self, id: Int) -> Upload {
 
 // Removes an upload's drafts, once it's no longer in progress and no run could write another.
 fn Worker.tidy(self, id: Int) {
+  claim (Folders.remove_drafts(_, id) called)
+    == (not @uploads.by_id.has(id) and every job in @uploads.schedule.running { job.upload != id })
+
   if @uploads.get(id) is not none or not @uploads.running_jobs(id).is_empty() { return }
   @folders.remove_drafts(id) catch e { log_leftovers(e) }
 }
