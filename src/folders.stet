@@ -176,17 +176,17 @@ fn Folders.replace_without_swap(self, upload: Upload) {
 
 // Removes an upload's set, if it has one. It's moved away first, so that it goes all at once.
 pub fn Folders.unpublish(self, name: UploadName) {
-  // It succeeds only if the set has been moved to the trash or wasn't there, and the trash has then
-  // been emptied of it.
+  // It succeeds only if the set's name is gone, durably.
   claim if succeeds {
-    is_absent(@published(name)) or any io.rename(from, to, durable) returned _ {
-      identical(from, @published(name)) and identical(to, @trash(name)) and durable
-    }
+    (is_absent(@published(name)) and any io.sync(synced) returned _ { identical(synced, @out) })
+      or any io.rename(from, to, durable) returned _ {
+        identical(from, @published(name)) and identical(to, @trash(name)) and durable
+      }
   }
 
+  // And nothing of it is left in the trash, from this try or an earlier one.
   claim if succeeds {
-    is_absent(@trash(name))
-      or last io.remove_tree(removed, _) returned _ and identical(removed, @trash(name))
+    is_cleared(@trash(name)) and after io.rename(_, _, _) returned _ { is_cleared(@trash(name)) }
   }
 
   // An earlier try may have moved the set, and been stopped before it synced or removed it.
@@ -196,6 +196,10 @@ pub fn Folders.unpublish(self, name: UploadName) {
 
 spec fn is_absent(path: Path) -> Bool {
   any io.exists(asked) returned false { identical(asked, path) }
+}
+
+spec fn is_cleared(path: Path) -> Bool {
+  is_absent(path) or any io.remove_tree(removed, _) returned _ { identical(removed, path) }
 }
 
 // Each name has its own place there, so a set that can't be removed holds up no other.

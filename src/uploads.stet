@@ -66,7 +66,9 @@ pub type Uploads {
     job.upload < @next_id and (@needs(job) or not @by_id.has(job.upload))
   }
   claim every method {
-    @estimator == old @estimator and @schedule.limits == old @schedule.limits
+    @sizes == old @sizes
+      and @estimator == old @estimator
+      and @schedule.limits == old @schedule.limits
   }
   // An upload that has been removed never comes back.
   claim every method {
