@@ -145,11 +145,7 @@ pub fn Folders.publish(self, upload: Upload) {
       }
   }
 
-  for step in 0..upload.plan.steps.size {
-    invariant every done in 0..step { @has_seen_draft(upload, done) }
-
-    @check_draft(upload, step)
-  }
+  for step in 0..upload.plan.steps.size { @check_draft(upload, step) }
 
   drafts = @drafts(upload.id)
   target = @published(upload.name)

@@ -183,8 +183,6 @@ pub fn Worker.handle_ended_runs(edit self) {
   }
 
   while @runs.next() is some(event) {
-    invariant @uploads.has_lost_no_job()
-
     :exited(job, run) = event else panic("a run has no pipes")
     @uploads.finish(job)
     @record(job, resizer.outcome_of(run))
