@@ -25,10 +25,13 @@ SPEC.md is a short brief. These are the answers that the program goes by until t
 - A copy's file has its size's name and its original's extension.
 - A side is rounded to the nearest pixel, and is at least 1. A crop that's cut from a copy is widened to that copy's whole pixels, and such a crop is then only used whole.
 - A copy with as many pixels as the original is never a source.
-- Adding an upload that's in progress is refused. Adding a finished one makes its set again, and the earlier set stays until the new one is whole. On a disk that can't swap two folders, such as NFS, there's a moment between them with neither.
+- Adding an upload that's in progress is refused. Adding a finished one makes its set again, and the earlier set stays until the new one is whole. On a disk that can't swap two folders, such as NFS, there's a moment between them with neither. If the new one can't be moved in, the earlier one is put back, but a crash in that moment leaves no set until the add is sent again.
+- If the disk fails just as a set is published, the upload fails, though its new set may be in place, and whole.
 - An add that a delete cancels gets no answer of its own. Deleting an unknown upload answers `deleted`.
+- `deleted` doesn't wait for drafts, which go once the upload's last run is gone. Drafts or a replaced set that can't be removed are logged, and stay in the hidden folder `.work` until the worker stops or the next one starts.
 - A run fails if it writes no file or an empty one, or leaves a process running. When one run fails, the upload's others are stopped.
 - A run is stopped by SIGTERM, and by SIGKILL 2 seconds later, along with all that it started.
+- If the worker is killed, so are its runs. If the stet-exec process that watches a run is killed too, what the run started may live on, outside the next worker's budget.
 - What a resizer prints is dropped, apart from its errors, which go to the worker's.
 - The worker exits with 1 if the resizer can't be started or the site stops taking answers by closing the pipe. It won't start if another worker has `--out`, or if `--out` and `--originals` overlap.
 - Blank lines and unknown fields in requests are ignored.

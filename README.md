@@ -61,13 +61,31 @@ The budget is on estimates, and not on what a resizer really uses, so measure yo
 It's run with no shell, as `PROGRAM SOURCE TARGET WxH+X+Y WxH`. It has to cut the first rectangle out of SOURCE, scale that to exactly the second size, write TARGET and exit with 0. For an image tool of your choice, write a short script that passes those on. The paths hold the upload's name, so if the tool gives a meaning to such marks as `%` or `[`, keep them out of names.
 
 ## What's proved
-- The schedule never admits jobs whose estimates add up to more than the budget, or more jobs than `--jobs`.
-- In every plan, a copy's source is the original or an earlier copy. It shows all of the copy's part of the picture, and what's cut from it has at least the copy's width and height.
-- Each job that starts is counted against every upload that's waiting ahead of it, and no count passes `--overtakes`. When nothing is running and an upload is waiting, the schedule picks a job.
-- An upload is announced only after the call that publishes its set has succeeded.
+The proofs take the word of Stet's library for what a file call did, and for when a process is gone.
+
+**The budget.** The schedule never admits jobs whose estimates add up to more than `--memory`, or more jobs than `--jobs`. Each run of the resizer is of one job that it has just admitted, and that job's bytes are the estimate above for its copy. They're freed only when the run is reported gone, or if it was never started. An upload is turned away for its size just if one of its jobs exceeds the whole budget.
+
+**Sources.** Every size is planned, fits its box and is no enlargement. A copy's source is the original or an earlier copy. It shows all of the copy's part of the picture, and what's cut from it has at least the copy's width and height. A copy whose cut was widened is only ever used whole. Each run is given its own step of the plan, and starts only once its source has been made. The proof stops where that step is written out as the resizer's arguments.
+
+**Overtaking.** Whenever runs are started, every copy that's still needed and whose source exists is waiting or running. A waiting job stays until it starts or its upload ends. Each job that starts is counted against every earlier upload that's waiting, and no count passes `--overtakes`. When nothing is running and an upload is waiting, the schedule picks a job.
+
+**Announcing.** A set is published only after each of its runs has exited with 0 and left nothing running, and while none of its jobs is running. Publishing moves nothing until each copy has been seen as a file that isn't empty, and the drafts have been synced. `ready` is answered only after they've been durably moved to the upload's name. The proof stops at the answer, before it's printed.
+
+**Deleting.** A delete ends its upload, tells each of its runs to stop, and keeps the other uploads in progress. Only an upload in progress has runs started or is announced, and only another add brings its name back. The answer is `deleted` only if its published set is gone, from the trash too. That its drafts go is only tested.
+
+**Originals.** The worker starts only if neither of `--originals` and `--out` lies in the other, and each run's target is a path below `--out`. That goes by the paths, so it doesn't cover an original that's a link into `--out`, or a resizer that writes elsewhere.
+
+## What's checked at run time
+- The worker itself can only read `--originals`, and only change `--out`. Stet's runtime denies the rest, by the limits in package.stet.
+- The worker panics if it's about to free a job that isn't running, or to name a draft by an invalid name. Nothing proves that it never panics.
 
 ## What's only tested
-- That the estimates follow the options, that real runs follow the plan and the schedule, and that a killed run keeps its memory until it's gone.
-- That every size is planned, that the original is read only when no copy will do, and that rounding loses nothing along a chain of copies.
-- That publishing leaves a whole set or none, even if the power fails.
-- Deleting, timeouts, signals and a failing disk. The scripts in test/ use real processes and pictures, and a backlog of 10,000 uploads.
+- Reading the command line and the requests, printing the answers, and the names of the copies' files.
+- That a copy has the right shape and shows the middle, that the original is read only when no copy will do, and that a chain of cuts loses nothing at any of the four edges.
+- That the resizer gets its arguments in the right form. The budget is also measured from inside simulated runs.
+- That no job waits without a reason, and that every upload gets its answer.
+- That a set is whole or absent, and that answers stay true, through a crash, a power cut or a failing disk. A disk that can't swap folders is only simulated.
+- That timeouts, deletes and signals really end a run, and that drafts are removed.
+- That SIGKILL on the worker ends its runs, and that a process which lives on anyway can't write into the next worker's sets.
+
+The scripts in test/ use real processes and pictures, and a backlog of 10,000 uploads.
