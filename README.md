@@ -76,7 +76,7 @@ The proofs take the word of Stet's library for what a file call did, and for whe
 **Originals.** The worker starts only if neither of `--originals` and `--out` lies in the other, and each run's target is a path below `--out`. That goes by the paths, so it doesn't cover an original that's a link into `--out`, or a resizer that writes elsewhere.
 
 ## What's checked at run time
-- The worker itself can only read `--originals`, and only change `--out`. Stet's runtime denies the rest, by the limits in package.stet.
+- The worker itself can read `--originals` but not change it, and can change no file outside `--out`. Stet's runtime denies the rest, by the limits in package.stet.
 - The worker panics if it's about to free a job that isn't running, or to name a draft by an invalid name. Nothing proves that it never panics.
 
 ## What's only tested

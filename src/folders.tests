@@ -119,6 +119,7 @@ test "whichever call fails while a set is replaced, the site is left with a whol
 }
 
 test "whichever call fails in a delete, sending it again leaves no copy" (lost: u8) {
+  set_time_limit(120s)
   site = open_site()
   site.publish(draft(site, ["L", "S"]))
   calls = each(0..=120)

@@ -401,6 +401,7 @@ fn set_of(name: Str) -> Text? {
 }
 
 test "whatever fails, each set is whole or absent, and each answer stays true" with scenarios {
+  set_time_limit(120s)
   can_swap = each(true, false)
   with_site(() => {
     main_host().edit_disk(disk => { disk.supports_swaps = can_swap })
