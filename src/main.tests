@@ -111,7 +111,7 @@ const work_line = "work --originals in --out out --resizer resize --overhead 0 -
   + " --size large=fit:200x200 --size icon=crop:10x10"
 
 fn add(name: Str, width: Int = 400, height: Int = 200) -> Text {
-  "\{\"do\":\"add\",\"upload\":\"{name}\",\"width\":{width},\"height\":{height}}\n"
+  "\{\"do\":\"add\",\"upload\":{json.quote(name)},\"width\":{width},\"height\":{height}}\n"
 }
 
 // Shortens the answers to the likes of "ready a, failed b".
@@ -158,6 +158,45 @@ test "whatever an upload is called, its original is left as it was" with scenari
     }
 
     expect events(process.stdout()) == "ready {name}, ready {name}, deleted {name}"
+    expect files_in_out() == ""
+  })
+}
+
+// A character that's plain, or that means something in a path, a command or JSON, or one of those
+// that Stet's paths use for a single byte.
+table NamePart | text: Str {
+  letter       | "a"
+  accent       | "é"
+  dot          | "."
+  dash         | "-"
+  space        | " "
+  backslash    | "\\"
+  line_break   | "\n"
+  leading_byte | "\u{10fec3}"
+  later_byte   | "\u{10fea9}"
+}
+
+type NameParts = List<NamePart> where it.size <= 8
+
+// The simulated disk is keyed by Stet's spelling of a path, and this gives that for exact bytes.
+fn on_disk(path: Str) -> Text { system.decode_file_name(path.bytes) }
+
+test "whatever an upload is called, its set is made from its own file and found as announced" (
+  parts: NameParts,
+) with scenarios {
+  name = "x" + parts.map(part => part.text).join("")
+  with_site(() => {
+    scenarios.write_file(on_disk("in/{name}"), "picture")
+    line = "{work_line} --memory 1M"
+    ran = run_command(line, input: add(name))
+    expect ran.exit_code == 0 and events(ran.stdout) == "ready {name}"
+    answer = json.parse(ran.stdout)
+    for at in 0..2 {
+      file = answer.at("copies").item(at).at("file").text()
+      expect read_file(on_disk("out/{name}/{file}"))?.starts_with("picture > ") == true
+    }
+
+    expect events(run_command(line, input: delete(name)).stdout) == "deleted {name}"
     expect files_in_out() == ""
   })
 }
@@ -262,7 +301,7 @@ test "a run that hangs is killed, and has its memory until then" with scenarios 
   })
 }
 
-fn delete(name: Str) -> Text { "\{\"do\":\"delete\",\"upload\":\"{name}\"}\n" }
+fn delete(name: Str) -> Text { "\{\"do\":\"delete\",\"upload\":{json.quote(name)}}\n" }
 
 test "a delete at any moment leaves nothing of the upload, and spares the others" with scenarios {
   // From 2s on, b makes its first copy, and it's ready at 4s.
