@@ -76,16 +76,19 @@ fn below(folder: Path, name: Str) -> Path {
   folder.inside(name) else panic("the worker's own names are valid")
 }
 
+// A path reads some private-use characters as single bytes, so a name from a request is escaped.
+fn on_disk(name: Str) -> Text { system.decode_file_name(name.bytes) }
+
 fn Folders.work(self) -> Path { below(@out, ".work") }
 fn Folders.drafts(self, id: Int) -> Path { below(@work(), "{@session}-{id}") }
-fn Folders.published(self, name: UploadName) -> Path { "{@out}/{name}" }
-fn Folders.trash(self, name: UploadName) -> Path { "{@work()}/trash/{name}" }
-pub fn Folders.original(self, name: UploadName) -> Path { "{@originals}/{name}" }
+fn Folders.published(self, name: UploadName) -> Path { "{@out}/{on_disk(name)}" }
+fn Folders.trash(self, name: UploadName) -> Path { "{@work()}/trash/{on_disk(name)}" }
+pub fn Folders.original(self, name: UploadName) -> Path { "{@originals}/{on_disk(name)}" }
 
 pub fn Folders.draft(self, upload: Upload, step: Size) -> Path {
   claim @is_in_out(result)
 
-  below(@drafts(upload.id), file_name(upload, step))
+  below(@drafts(upload.id), on_disk(file_name(upload, step)))
 }
 
 // A step reads its source's draft, or else the original, and writes its own draft.

@@ -149,12 +149,12 @@ test "copies are made from one another, and announced with their dimensions" wit
 test "whatever an upload is called, its original is left as it was" with scenarios {
   name = each("-a", "a b", "a.", "a..", "a.b.c", "trash", "large", "é.\u{10fe80}", "a.".repeat(127))
   with_site(() => {
-    scenarios.write_file("in/{name}", "picture")
+    scenarios.write_file(on_disk("in/{name}"), "picture")
     process = start_command("{work_line} --memory 1M")
     for request in [add(name), add(name), delete(name)] {
       process.type_text(request)
       wait(3s)
-      expect read_file("in/{name}") == "picture"
+      expect read_file(on_disk("in/{name}")) == "picture"
     }
 
     expect events(process.stdout()) == "ready {name}, ready {name}, deleted {name}"
