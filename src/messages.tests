@@ -23,3 +23,14 @@ test "an answer is one line, whatever is in a name" {
   expect Answer.deleted(Named { upload: "a\nb" }).line()
     == `{"event":"deleted","upload":"a\nb"}` + "\n"
 }
+
+test "a name with half a surrogate pair is refused, and isn't taken for another upload's" {
+  action = each(`"do":"delete"`, `"do":"add","width":1,"height":1`)
+  name = each(`caf\udce9.jpg`, `\ud83d`, `\ude00\ud83d`)
+  expect parse_request("\{{action},\"upload\":\"{name}\"}") fails json.Error { path: "upload", .. }
+}
+
+test "a name may have a whole surrogate pair, and an unknown field may have half of one" {
+  expect parse_request(`{"do":"delete","upload":"\ud83d\ude00\ufffd","caption":"\ud83d"}`)
+    == :delete(Named { upload: "\u{1f600}\u{fffd}" })
+}
