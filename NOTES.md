@@ -21,7 +21,7 @@ SPEC.md is a short brief. These are the answers that the program goes by until t
 
 ## Other rules
 - The dimensions in a request are trusted. The worker never opens a picture, so a missing original shows up as a failed run.
-- An upload's name is one file name of up to 255 bytes that doesn't begin with a dot. A size's name has only lower-case letters, digits, `-` and `_`.
+- An upload's name is one file name of up to 255 bytes that doesn't begin with a dot. Its file's name is its UTF-8, so a name with half a surrogate pair is refused. A size's name has only lower-case letters, digits, `-` and `_`.
 - A copy's file has its size's name and its original's extension.
 - A side is rounded to the nearest pixel, and is at least 1. A crop that's cut from a copy is widened to that copy's whole pixels, and such a crop is then only used whole.
 - A copy with as many pixels as the original is never a source.

@@ -36,6 +36,9 @@ WholeSet is Json
 Request is Json { tag = :member("do") }
 Answer is Json { tag = :member("event") }
 
-pub fn parse_request(line: [u8]) -> Request { json.decode<Request>(line) }
+// A lenient read would take half a surrogate pair for U+FFFD, and so one name for another.
+pub fn parse_request(line: [u8]) -> Request {
+  json.decode_strict<Request>(line, ignores_unknown_names: true)
+}
 
 pub fn Answer.line(self) -> Text { json.encode(self) + "\n" }
