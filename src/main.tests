@@ -418,6 +418,19 @@ test "SIGTERM stops the runs, removes their drafts and fails no upload" with sce
   })
 }
 
+test "SIGTERM just as a run ends leaves the backlog alone, and logs nothing" with scenarios {
+  with_site(() => {
+    process = start_command("{work_line} --memory 100000")
+    process.type_text(add("a") + add("b") + add("c") + add("d"))
+    wait(1.9s)
+    scenarios.set_disk_fault(:slow(100ms))
+    wait(0.25s)  // The set of a is being synced.
+    process.signal(:term)
+    expect process.wait_for_exit(10s) == 143
+    expect process.stderr() == ""
+  })
+}
+
 test "after a power cut, what was announced is there, and the rest can be sent again"
     with scenarios {
   with_site(() => {
