@@ -431,6 +431,32 @@ test "SIGTERM just as a run ends leaves the backlog alone, and logs nothing" wit
   })
 }
 
+test "whenever SIGTERM comes, the worker stops quietly, and leaves only whole sets" with scenarios {
+  can_swap = each(true, false)
+  delay = 100ms * each(0..=30)
+  with_site(() => {
+    main_host().edit_disk(disk => { disk.supports_swaps = can_swap })
+    process = start_command("{work_line} --memory 100000")
+    process.type_text(add("a") + add("b"))
+    wait(5s)
+    process.type_text(add("a") + add("c") + add("d"))
+    wait(1.9s)
+    scenarios.set_disk_fault(:slow(100ms), optional: true)
+    process.type_text(delete("b"))
+    wait(delay)
+
+    // So the signals reach every call of the delete, and of replacing a set.
+    if delay == 3s {
+      expect events(process.stdout()).contains("deleted b, ready a")
+    }
+
+    process.signal(:term)
+    expect process.wait_for_exit(5s) == 143 and process.stderr() == ""
+    expect not process.stdout().contains("reason") and not files_in_out().contains(".work")
+    expect set_of("a") == "a" and ["b", "c", "d"].all(name => (set_of(name) else name) == name)
+  })
+}
+
 test "after a power cut, what was announced is there, and the rest can be sent again"
     with scenarios {
   with_site(() => {
