@@ -209,4 +209,7 @@ fn Folders.move_to_trash(self, name: UploadName) {
 }
 
 // Leftovers only take up space, and the next worker removes them.
-pub fn log_leftovers(cause: io.Error) { Log.line("thumbnails: can't remove drafts: {cause}") }
+// A removal that a signal cut short is left to Worker.shut_down.
+pub fn log_leftovers(cause: io.Error) {
+  if cause.reason is not :canceled { Log.line("thumbnails: can't remove drafts: {cause}") }
+}

@@ -1,6 +1,7 @@
 // Acts on each request from the site and on each run that ends.
 import children { Children }
 import exec
+import tasks
 import ./folders { Folders, log_leftovers }
 import ./geometry { Dimensions }
 import ./memory { estimate }
@@ -104,7 +105,8 @@ pub fn Worker.start_runs(edit self) {
   proved require @uploads.has_lost_no_job()
   claim @uploads.has_lost_no_job()
 
-  while @start_next_run() {}
+  // After a signal no run can start, and each try would give up another upload.
+  while not tasks.is_canceled() and @start_next_run() {}
 }
 
 // Returns false if the schedule admits no job.
