@@ -61,3 +61,15 @@ expect_stopped_with '{"event":"failed","upload":"x","reason":"a: the resizer lef
 
 "$PROGRAM" $options --resizer ./killed < requests > answers
 expect_stopped_with '{"event":"failed","upload":"x","reason":"a: the resizer was killed by signal 9"}'
+
+# Its copy is only a link to a file among the drafts, which would lead nowhere once they're moved.
+cat > linking <<'END'
+#!/bin/sh
+echo whole > "$2.cached"
+ln -s "$PWD/$2.cached" "$2"
+echo $$ > pid
+END
+chmod +x linking
+
+"$PROGRAM" $options --resizer ./linking < requests > answers
+expect_stopped_with '{"event":"failed","upload":"x","reason":"a is missing or empty"}'
