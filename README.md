@@ -69,7 +69,7 @@ The proofs take the word of Stet's library for what a file call did, and for whe
 
 **Overtaking.** Whenever runs are started, every copy that's still needed and whose source exists is waiting or running. A waiting job stays until it starts or its upload ends. Each job that starts is counted against every earlier upload that's waiting, and no count passes `--overtakes`. When nothing is running and an upload is waiting, the schedule picks a job.
 
-**Announcing.** A set is published only after each of its runs has exited with 0 and left nothing running, and while none of its jobs is running. Publishing moves nothing until each copy has been seen as a file that isn't empty, and the drafts have been synced. `ready` is answered only after they've been durably moved to the upload's name. The proof stops at the answer, before it's printed.
+**Announcing.** A set is published only after each of its runs has exited with 0 and left nothing running, and while none of its jobs is running. Publishing moves nothing until each copy has been seen as a file that's neither empty nor a link, and the drafts have been synced. `ready` is answered only after they've been durably moved to the upload's name. The proof stops at the answer, before it's printed.
 
 **Deleting.** A delete ends its upload, tells each of its runs to stop, and keeps the other uploads in progress. Only an upload in progress has runs started or is announced, and only another add brings its name back. The answer is `deleted` only if its published set is gone, from the trash too. That its drafts go is only tested.
 

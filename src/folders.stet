@@ -2,6 +2,7 @@
 // becomes OUT/NAME in one rename, so the site never sees part of a set.
 import clock
 import error
+import file_details
 import io
 import system { components_of }
 import ./messages { UploadName }
@@ -110,10 +111,11 @@ pub fn Folders.prepare_drafts(self, id: Int) { io.make_folders(@drafts(id), dura
 pub fn Folders.remove_drafts(self, id: Int) { io.remove_tree(@drafts(id), durable: false) }
 pub fn Folders.remove_all_drafts(self) { io.remove_tree(@work()) }
 
-// The disk has shown a file with something in it, where this step's run was to write.
+// The disk has shown a file with something in it, where this step's run was to write. A link
+// doesn't count, since it may lead nowhere once the drafts have moved.
 spec fn Folders.has_seen_draft(self, upload: Upload, step: Size) -> Bool {
-  any io.stat(path) returned some(file) {
-    identical(path, @draft(upload, step)) and file.kind is :file and file.size > 0
+  any file_details.metadata(path, follow) returned some(file) {
+    identical(path, @draft(upload, step)) and not follow and file.kind is :file and file.size > 0
   }
 }
 
@@ -130,7 +132,8 @@ spec fn Folders.is_publishing(self, from: Path, to: Path, upload: Upload) -> Boo
 pub fn Folders.check_draft(self, upload: Upload, step: Size) {
   claim if succeeds { @has_seen_draft(upload, step) }
 
-  is_written = io.stat(@draft(upload, step)) is some(file) and file.kind is :file and file.size > 0
+  found = file_details.metadata(@draft(upload, step), follow: false)
+  is_written = found is some(file) and file.kind is :file and file.size > 0
   if not is_written { fail MissingCopy { file: file_name(upload, step) } }
 }
 

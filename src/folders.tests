@@ -1,4 +1,3 @@
-import file_details
 import system { Disks, FakeDisk }
 import ./geometry { Dimensions }
 import ./memory { Estimator }
