@@ -1,5 +1,6 @@
 // These tests run the real main on a simulated machine.
 import exec
+import file_details
 import json
 import sockets
 import system
@@ -48,6 +49,7 @@ fn fake_resize() -> u8 {
   picture = io.read_text("{source}")
   if picture == "stuck" or (picture == "broken" and size == "10x10") { hang() }
   if tasks.sleep(1s) is not :woke or picture == "broken" { return 3 }
+  if picture == "pinned" { pin_beside("{target}") }
   if picture != "blank" {
     io.save("{target}", "{picture} > {cut} {size}", durable: false)
   }
@@ -55,7 +57,14 @@ fn fake_resize() -> u8 {
   0
 }
 
-// The same, but first it adds up what all the living runs need, itself included, and notes the sum
+// Leaves a second copy that the worker can't remove.
+fn pin_beside(target: Path) {
+  io.make_folders("{target}.cache")
+  io.save("{target}.cache/copy", "pinned")
+  file_details.chmod("{target}.cache", 0x140)
+}
+
+// Resizes, but first it adds up what all the living runs need, itself included, and notes the sum
 // in loads/. Each run holds a lock in runs/ for as long as its process lasts.
 fn watched_resize() -> u8 {
   [source, _, _, size] = Env.args() else return 2
@@ -332,6 +341,24 @@ test "a delete removes the drafts of an upload that has no run at the moment" wi
     process.type_text(delete("b"))
     wait(0.1s)
     expect events(process.stdout()) == "deleted b" and files_in_out() == ""
+  })
+}
+
+test "an upload isn't called deleted while a set that it replaced is still on disk" with scenarios {
+  can_swap = each(true, false)
+  with_site(() => {
+    main_host().edit_disk(disk => { disk.supports_swaps = can_swap })
+    process = start_command("{work_line} --memory 1M")
+    for picture in ["pinned", "new"] {
+      scenarios.write_file("in/a", picture)
+      process.type_text(add("a"))
+      wait(3s)
+    }
+
+    process.type_text(delete("a") + delete("b"))
+    wait(1s)
+    expect files_in_out().ends_with("/large.cache/copy")
+    expect events(process.stdout()) == "ready a, ready a, not_deleted a, deleted b"
   })
 }
 
