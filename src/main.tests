@@ -362,6 +362,29 @@ test "an upload isn't called deleted while a set that it replaced is still on di
   })
 }
 
+test "whichever file call failed before, a delete leaves no file of the upload" with scenarios {
+  can_swap = each(true, false)
+  calls = each(0..=400)
+  with_site(() => {
+    main_host().edit_disk(disk => { disk.supports_swaps = can_swap })
+    process = start_command("{work_line} --memory 1M")
+    process.type_text(add("a"))
+    wait(3s)
+    main_host().edit_disk(disk => { disk.failing_calls = [calls] })
+    process.type_text(add("a") + add("b"))
+    wait(1.5s)
+    process.type_text(delete("b"))
+    wait(3s)
+
+    // So the faults reach every call.
+    unused = main_host().edit_disk(disk => replace(edit disk.failing_calls, []))
+    if calls == 400 { expect not unused.is_empty() }
+    process.type_text(delete("a") + delete("b"))
+    wait(1s)
+    expect events(process.stdout()).ends_with(", deleted a, deleted b") and files_in_out() == ""
+  })
+}
+
 test "a deleted upload's run is killed, and a namesake waits for its memory" with scenarios {
   with_site(() => {
     process = start_command("{work_line} --memory 100000")
