@@ -1,5 +1,5 @@
-// Where the pictures are. An upload's copies are drafted in OUT/.work/SESSION-ID, and that folder
-// becomes OUT/NAME in one rename, so the site never sees part of a set.
+// Where the pictures are. An upload's copies are drafted in OUT/.work/NAME/SESSION-ID, and that
+// folder becomes OUT/NAME in one rename, so the site never sees part of a set.
 import clock
 import error
 import file_details
@@ -81,15 +81,22 @@ fn below(folder: Path, name: Str) -> Path {
 fn on_disk(name: Str) -> Text { system.decode_file_name(name.bytes) }
 
 fn Folders.work(self) -> Path { below(@out, ".work") }
-fn Folders.drafts(self, id: Int) -> Path { below(@work(), "{@session}-{id}") }
 fn Folders.published(self, name: UploadName) -> Path { "{@out}/{on_disk(name)}" }
-fn Folders.trash(self, name: UploadName) -> Path { "{@work()}/trash/{on_disk(name)}" }
 pub fn Folders.original(self, name: UploadName) -> Path { "{@originals}/{on_disk(name)}" }
+
+// All of a name's copies that aren't published are in here, so that a delete can find them.
+fn Folders.workspace(self, name: UploadName) -> Path { below(@work(), on_disk(name)) }
+fn Folders.trash(self, name: UploadName) -> Path { below(@workspace(name), "trash") }
+fn Folders.drafts_name(self, id: Int) -> Text { "{@session}-{id}" }
+
+fn Folders.drafts(self, name: UploadName, id: Int) -> Path {
+  below(@workspace(name), @drafts_name(id))
+}
 
 pub fn Folders.draft(self, upload: Upload, step: Size) -> Path {
   claim @is_in_out(result)
 
-  below(@drafts(upload.id), on_disk(file_name(upload, step)))
+  below(@drafts(upload.name, upload.id), on_disk(file_name(upload, step)))
 }
 
 // A step reads its source's draft, or else the original, and writes its own draft.
@@ -107,8 +114,15 @@ pub spec fn Folders.are_files_of(
   }
 }
 
-pub fn Folders.prepare_drafts(self, id: Int) { io.make_folders(@drafts(id), durable: false) }
-pub fn Folders.remove_drafts(self, id: Int) { io.remove_tree(@drafts(id), durable: false) }
+pub fn Folders.prepare_drafts(self, upload: Upload) {
+  io.make_folders(@drafts(upload.name, upload.id), durable: false)
+}
+
+pub fn Folders.remove_drafts(self, name: UploadName, id: Int) {
+  io.remove_tree(@drafts(name, id), durable: false)
+  _ = io.remove_folder_if_empty(@workspace(name), durable: false)
+}
+
 pub fn Folders.remove_all_drafts(self) { io.remove_tree(@work()) }
 
 // The disk has shown a file with something in it, where this step's run was to write. A link
@@ -122,11 +136,11 @@ spec fn Folders.has_seen_draft(self, upload: Upload, step: Size) -> Bool {
 // Every copy has been seen among the drafts, and they've been synced.
 spec fn Folders.is_whole(self, upload: Upload) -> Bool {
   (every step in 0..upload.plan.steps.size { @has_seen_draft(upload, step) })
-    and any io.sync_tree(folder) returned _ { identical(folder, @drafts(upload.id)) }
+    and any io.sync_tree(folder) returned _ { identical(folder, @drafts(upload.name, upload.id)) }
 }
 
 spec fn Folders.is_publishing(self, from: Path, to: Path, upload: Upload) -> Bool {
-  identical(from, @drafts(upload.id)) and identical(to, @published(upload.name))
+  identical(from, @drafts(upload.name, upload.id)) and identical(to, @published(upload.name))
 }
 
 pub fn Folders.check_draft(self, upload: Upload, step: Size) {
@@ -153,7 +167,7 @@ pub fn Folders.publish(self, upload: Upload) {
 
   for step in 0..upload.plan.steps.size { @check_draft(upload, step) }
 
-  drafts = @drafts(upload.id)
+  drafts = @drafts(upload.name, upload.id)
   target = @published(upload.name)
   io.sync_tree(drafts)
   if not io.exists(target) { return io.rename(drafts, target) }
@@ -166,7 +180,7 @@ fn Folders.replace_without_swap(self, upload: Upload) {
   trash = @trash(upload.name)
   {
     @move_to_trash(upload.name)
-    io.rename(@drafts(upload.id), target)
+    io.rename(@drafts(upload.name, upload.id), target)
   } catch e {
     as_cleanup(() => if not io.exists(target) { io.rename(trash, target) })
     fail e
@@ -174,6 +188,35 @@ fn Folders.replace_without_swap(self, upload: Upload) {
 
   // On NFS this fails while the site has a copy open, which is no reason to fail the upload.
   io.remove_tree(trash, durable: false) catch e { log_leftovers(e) }
+}
+
+// Removes the drafts and replaced sets that are left under this name, from any worker. The drafts
+// of the uploads in `spared` stay.
+pub fn Folders.remove_leftovers(self, name: UploadName, spared: [Int]) {
+  // It succeeds only if all else that was there has been removed.
+  claim if succeeds {
+    is_absent(@workspace(name)) or any io.list_names(listed) returned entries {
+      identical(listed, @workspace(name))
+        and every entry in entries { @is_dealt_with(name, entry, spared) }
+    }
+  }
+
+  workspace = @workspace(name)
+  if not io.exists(workspace) { return }
+  entries = io.list_names(workspace)
+  for done, entry in entries {
+    invariant every earlier in entries[..done] { @is_dealt_with(name, earlier, spared) }
+
+    if not spared.any(id => @drafts_name(id) == entry) { io.remove_tree(below(workspace, entry)) }
+  }
+
+  _ = io.remove_folder_if_empty(workspace, durable: false)
+}
+
+spec fn Folders.is_dealt_with(self, name: UploadName, entry: Str, spared: [Int]) -> Bool {
+  (any id in spared { @drafts_name(id) == entry }) or any io.remove_tree(removed, _) returned _ {
+    identical(removed, below(@workspace(name), entry))
+  }
 }
 
 // Removes an upload's set, if it has one. It's moved away first, so that it goes all at once.
@@ -204,9 +247,9 @@ spec fn is_cleared(path: Path) -> Bool {
   is_absent(path) or any io.remove_tree(removed, _) returned _ { identical(removed, path) }
 }
 
-// Each name has its own place there, so a set that can't be removed holds up no other.
+// Each name has its own trash, so a set that can't be removed holds up no other.
 fn Folders.move_to_trash(self, name: UploadName) {
-  io.make_folders("{@work()}/trash")
+  io.make_folders(@workspace(name))
   io.remove_tree(@trash(name), durable: false)
   io.rename(@published(name), @trash(name))
 }

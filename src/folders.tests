@@ -24,7 +24,7 @@ fn upload_named(name: UploadName) -> Upload {
 // Writes the first drafts of a.png, one for each of `contents`.
 fn draft(site: Folders, contents: [Str]) -> Upload {
   upload = upload_named("a.png")
-  site.prepare_drafts(upload.id)
+  site.prepare_drafts(upload)
   for step, text in contents { io.save(site.draft(upload, step), text, durable: false) }
   upload
 }
@@ -47,7 +47,7 @@ test "a set is published, replaced and removed" {
   site.publish(draft(site, ["L2", "S2"]))
   expect visible_set() == "L2 S2"
   for _ in 0..2 { site.unpublish("a.png") }
-  site.remove_drafts(0)
+  site.remove_drafts("a.png", 0)
   expect visible_set() == "no set" and Fs.files.is_empty()
 }
 
@@ -112,8 +112,8 @@ test "whichever call fails while a set is replaced, the site is left with a whol
   expect visible_set() == "L2 S2" or (not is_published and visible_set() == "L S")
 
   // A delete takes the earlier set too, wherever that was left.
-  site.remove_drafts(upload.id)
   site.unpublish("a.png")
+  site.remove_leftovers("a.png", [])
   expect Fs.files.is_empty()
 }
 
@@ -133,6 +133,16 @@ test "whichever call fails in a delete, sending it again leaves no copy" (lost: 
   Fs.failing_calls = []
   Disk.restart(Int(lost))
   expect visible_set() == "no set"
+}
+
+test "leftovers are removed by name, apart from the drafts that a run may still write" {
+  site = open_site()
+  _ = draft(site, ["L"])
+  site.remove_leftovers("b.png", [])
+  site.remove_leftovers("a.png", [0])
+  expect Fs.files.size == 1
+  site.remove_leftovers("a.png", [1])
+  expect io.list_names("out/.work").is_empty()
 }
 
 test "an earlier set that can't be removed holds up neither its successor nor another upload" {

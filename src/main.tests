@@ -134,7 +134,7 @@ fn events(output: Str) -> Text {
   all.join(", ")
 }
 
-// A draft's path is given without its random session, as in .work/0/large.
+// A draft's path is given without its upload's name and its random session, as in .work/0/large.
 fn files_in_out() -> Text {
   paths = main_host().edit_disk(disk => disk.files.keys())
   paths.filter_map(path => path.strip_prefix("out/")).map(without_session).sorted().join(" ")
@@ -357,7 +357,7 @@ test "an upload isn't called deleted while a set that it replaced is still on di
 
     process.type_text(delete("a") + delete("b"))
     wait(1s)
-    expect files_in_out().ends_with("/large.cache/copy")
+    expect files_in_out().contains("/large.cache/copy")
     expect events(process.stdout()) == "ready a, ready a, not_deleted a, deleted b"
   })
 }
@@ -553,7 +553,7 @@ test "whatever fails, each set is whole or absent, and each answer stays true" w
 
 test "an earlier worker's drafts aren't taken for copies" with scenarios {
   with_site(() => {
-    for name in ["large", "icon"] { scenarios.write_file("out/.work/0/{name}", "stale") }
+    for name in ["large", "icon"] { scenarios.write_file("out/.work/blank/0/{name}", "stale") }
     ran = run_command("{work_line} --memory 1M", input: add("blank"))
     expect events(ran.stdout) == "failed blank" and files_in_out() == ""
   })

@@ -15,6 +15,8 @@ pub type Worker {
   folders: Folders,
   resizer: Resizer,
   runs: Children<Job>,
+  // The name that each upload's drafts are under, by its id. A removed upload's last runs need it.
+  drafted: Map<Int, UploadName> = Map(),
   answers: List<Answer> = [],
 }
   claim every method {
@@ -83,17 +85,27 @@ fn Worker.delete(edit self, name: UploadName) {
     }
   }
 
-  // The answer is `deleted` just if its set has been removed.
+  // The answer is `deleted` just if its set has been removed, and so have its other copies, apart
+  // from the drafts of runs that aren't gone yet.
   claim @answers.size == (old @answers).size + 1
   claim (@answers.last() == :deleted(Named { upload: name }))
-    == (Folders.unpublish(_, name) returned _)
+    == (Folders.unpublish(_, name) returned _ and Folders.remove_leftovers(_, name, _) returned _)
+
+  claim before Folders.remove_leftovers(_, _, spared) {
+    every id in spared {
+      any job in old @uploads.schedule.running { job.upload == id }
+    }
+  }
 
   if @uploads.id_of(name) is some(id) {
     _ = @cancel(id)
     @tidy(id)
   }
 
-  @folders.unpublish(name) catch e {
+  {
+    @folders.unpublish(name)
+    @folders.remove_leftovers(name, @uploads.schedule.running.map(job => job.upload))
+  } catch e {
     return @answers.push(:not_deleted(Failure { upload: name, reason: "{e}" }))
   }
 
@@ -157,10 +169,16 @@ fn Worker.start_next_run(edit self) -> Bool {
 }
 
 fn Worker.start_run(edit self, job: Job) {
+  // So `tidy` knows of every folder of drafts.
+  claim if (old @uploads).by_id.get(job.upload) is some(upload) {
+    @drafted.get(job.upload) == upload.name
+  }
+
   upload = @uploads.get(job.upload) else panic("only an upload in progress has jobs to start")
   step = upload.plan.steps[job.step]
   source = step.source.map(at => @folders.draft(upload, at)) else @folders.original(upload.name)
-  @folders.prepare_drafts(upload.id)
+  @drafted[upload.id] = upload.name
+  @folders.prepare_drafts(upload)
   started = @resizer.start(source, @folders.draft(upload, job.step), step)
   if not @runs.add(job, started, @resizer.timeout, resizer.stop_options()) {
     panic("a job starts only once")
@@ -271,10 +289,13 @@ fn Worker.cancel(edit self, id: Int) -> Upload {
 }
 
 // Removes an upload's drafts, once it's no longer in progress and no run could write another.
-fn Worker.tidy(self, id: Int) {
-  claim (Folders.remove_drafts(_, id) called)
-    == (not @uploads.by_id.has(id) and every job in @uploads.schedule.running { job.upload != id })
+fn Worker.tidy(edit self, id: Int) {
+  claim (Folders.remove_drafts(_, _, id) called)
+    == ((old @drafted).has(id)
+      and not @uploads.by_id.has(id)
+      and every job in @uploads.schedule.running { job.upload != id })
 
   if @uploads.get(id) is not none or not @uploads.running_jobs(id).is_empty() { return }
-  @folders.remove_drafts(id) catch e { log_leftovers(e) }
+  name = @drafted.swap_remove(id) else return  // None of its jobs started.
+  @folders.remove_drafts(name, id) catch e { log_leftovers(e) }
 }
