@@ -157,4 +157,5 @@ test "an earlier set that can't be removed holds up neither its successor nor an
   io.make_folders("out/b.png")
   site.unpublish("b.png")
   expect site.unpublish("a.png") fails io.Error { reason: :denied, .. }
+  expect visible_set() == "no set"
 }
