@@ -11,22 +11,30 @@ fn open_site() -> Folders {
   Folders.open("in", "out")
 }
 
-fn upload_named(name: UploadName) -> Upload {
+fn upload_named(name: UploadName, id: Int = 0) -> Upload {
   var all = uploads.Uploads.new(
     ["large=fit:8x8", "small=fit:4x4"].map(size => Preset.read(size) else panic("a bad size")),
     Estimator { overhead: 0, bytes_per_pixel: 1 },
     Limits { budget: 999, max_jobs: 1, max_overtakes: 0 },
   )
+  for earlier in 0..id { all.add("{earlier}", Dimensions { width: 9, height: 9 }) }
   all.add(name, Dimensions { width: 9, height: 9 })
-  all.remove(0)
+  all.remove(id)
 }
 
 // Writes the first drafts of a.png, one for each of `contents`.
-fn draft(site: Folders, contents: [Str]) -> Upload {
-  upload = upload_named("a.png")
+fn draft(site: Folders, contents: [Str], id: Int = 0) -> Upload {
+  upload = upload_named("a.png", id)
   site.prepare_drafts(upload)
   for step, text in contents { io.save(site.draft(upload, step), text, durable: false) }
   upload
+}
+
+// Puts a file in the folder that can't be removed.
+fn pin(folder: Path) {
+  io.make_folders("{folder}/pinned")
+  io.save("{folder}/pinned/file", "")
+  file_details.chmod("{folder}/pinned", 0x140)
 }
 
 fn visible_set() -> Text {
@@ -149,13 +157,34 @@ test "an earlier set that can't be removed holds up neither its successor nor an
   Fs.supports_swaps = false
   site = open_site()
   site.publish(draft(site, ["L", "S"]))
-  io.make_folders("out/a.png/pinned")
-  io.save("out/a.png/pinned/file", "")
-  file_details.chmod("out/a.png/pinned", 0x140)  // Nothing in it may be removed.
+  pin("out/a.png")
   site.publish(draft(site, ["L2", "S2"]))
   expect visible_set() == "L2 S2"
   io.make_folders("out/b.png")
   site.unpublish("b.png")
   expect site.unpublish("a.png") fails io.Error { reason: :denied, .. }
   expect visible_set() == "no set"
+}
+
+type SetChange = put | put_pinned | take_down
+
+test "whatever is stuck in .work, the site shows what was last asked for" (
+  can_swap: Bool,
+  changes: List<SetChange>,
+) {
+  Fs.supports_swaps = can_swap
+  site = open_site()
+  for id, change in changes.first_items(6) {
+    if change is :take_down {
+      site.unpublish("a.png") catch _ {}
+      expect visible_set() == "no set"
+      continue
+    }
+
+    upload = draft(site, ["L{id}", "S{id}"], id)
+    site.publish(upload)
+    site.remove_drafts("a.png", id) catch _ {}
+    expect visible_set() == "L{id} S{id}"
+    if change is :put_pinned { pin("out/a.png") }
+  }
 }
