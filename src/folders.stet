@@ -86,7 +86,6 @@ pub fn Folders.original(self, name: UploadName) -> Path { "{@originals}/{on_disk
 
 // All of a name's copies that aren't published are in here, so that a delete can find them.
 fn Folders.workspace(self, name: UploadName) -> Path { below(@work(), on_disk(name)) }
-fn Folders.trash(self, name: UploadName) -> Path { below(@workspace(name), "trash") }
 fn Folders.drafts_name(self, id: Int) -> Text { "{@session}-{id}" }
 
 fn Folders.drafts(self, name: UploadName, id: Int) -> Path {
@@ -177,9 +176,9 @@ pub fn Folders.publish(self, upload: Upload) {
 // There's a moment with no set. If the new one can't be moved in, the earlier one is put back.
 fn Folders.replace_without_swap(self, upload: Upload) {
   target = @published(upload.name)
-  trash = @trash(upload.name)
+  trash = @new_trash(upload.name)
   {
-    @move_to_trash(upload.name)
+    @move_to_trash(upload.name, trash)
     io.rename(@drafts(upload.name, upload.id), target)
   } catch e {
     as_cleanup(() => if not io.exists(target) { io.rename(trash, target) })
@@ -190,9 +189,36 @@ fn Folders.replace_without_swap(self, upload: Upload) {
   io.remove_tree(trash, durable: false) catch e { log_leftovers(e) }
 }
 
-// Removes the drafts and replaced sets that are left under this name, from any worker. The drafts
-// of the uploads in `spared` stay.
-pub fn Folders.remove_leftovers(self, name: UploadName, spared: [Int]) {
+// Removes an upload's set, if it has one, and any drafts and earlier sets that are left under its
+// name, apart from the drafts of the uploads in `spared`. The set is moved away first, so that it
+// goes all at once.
+pub fn Folders.unpublish(self, name: UploadName, spared: [Int]) {
+  // It succeeds only if the set's name is gone, durably.
+  claim if succeeds {
+    (is_absent(@published(name)) and any io.sync(synced) returned _ { identical(synced, @out) })
+      or any io.rename(from, to, durable) returned _ {
+        identical(from, @published(name)) and is_below(to, @workspace(name)) and durable
+      }
+  }
+
+  // And nothing of it is left in the trash, from this try or an earlier one.
+  claim if succeeds {
+    Folders.remove_leftovers(_, name, spared) returned _ and after io.rename(_, _, _) returned _ {
+      Folders.remove_leftovers(_, name, spared) returned _
+    }
+  }
+
+  // An earlier try may have moved the set, and been stopped before it synced or removed it.
+  if io.exists(@published(name)) { @move_to_trash(name, @new_trash(name)) } else { io.sync(@out) }
+  @remove_leftovers(name, spared)
+}
+
+spec fn is_absent(path: Path) -> Bool {
+  any io.exists(asked) returned false { identical(asked, path) }
+}
+
+// Goes on past what can't be removed, and then fails.
+fn Folders.remove_leftovers(self, name: UploadName, spared: [Int]) {
   // It succeeds only if all else that was there has been removed.
   claim if succeeds {
     is_absent(@workspace(name)) or any io.list_names(listed) returned entries {
@@ -204,12 +230,17 @@ pub fn Folders.remove_leftovers(self, name: UploadName, spared: [Int]) {
   workspace = @workspace(name)
   if not io.exists(workspace) { return }
   entries = io.list_names(workspace)
+  var failure: io.Error? = none
   for done, entry in entries {
-    invariant every earlier in entries[..done] { @is_dealt_with(name, earlier, spared) }
+    invariant if failure is none {
+      every earlier in entries[..done] { @is_dealt_with(name, earlier, spared) }
+    }
 
-    if not spared.any(id => @drafts_name(id) == entry) { io.remove_tree(below(workspace, entry)) }
+    if spared.any(id => @drafts_name(id) == entry) { continue }
+    io.remove_tree(below(workspace, entry)) catch e { failure = e }
   }
 
+  if failure is some(e) { fail e }
   _ = io.remove_folder_if_empty(workspace, durable: false)
 }
 
@@ -219,39 +250,14 @@ spec fn Folders.is_dealt_with(self, name: UploadName, entry: Str, spared: [Int])
   }
 }
 
-// Removes an upload's set, if it has one. It's moved away first, so that it goes all at once.
-pub fn Folders.unpublish(self, name: UploadName) {
-  // It succeeds only if the set's name is gone, durably.
-  claim if succeeds {
-    (is_absent(@published(name)) and any io.sync(synced) returned _ { identical(synced, @out) })
-      or any io.rename(from, to, durable) returned _ {
-        identical(from, @published(name)) and identical(to, @trash(name)) and durable
-      }
-  }
-
-  // And nothing of it is left in the trash, from this try or an earlier one.
-  claim if succeeds {
-    is_cleared(@trash(name)) and after io.rename(_, _, _) returned _ { is_cleared(@trash(name)) }
-  }
-
-  // An earlier try may have moved the set, and been stopped before it synced or removed it.
-  if io.exists(@published(name)) { @move_to_trash(name) } else { io.sync(@out) }
-  if io.exists(@trash(name)) { io.remove_tree(@trash(name)) }
+// Each set has its own place in the trash, so one that can't be removed holds up no other.
+fn Folders.new_trash(self, name: UploadName) -> Path {
+  below(@workspace(name), "trash-{clock.random_id(Int.max_value())}")
 }
 
-spec fn is_absent(path: Path) -> Bool {
-  any io.exists(asked) returned false { identical(asked, path) }
-}
-
-spec fn is_cleared(path: Path) -> Bool {
-  is_absent(path) or any io.remove_tree(removed, _) returned _ { identical(removed, path) }
-}
-
-// Each name has its own trash, so a set that can't be removed holds up no other.
-fn Folders.move_to_trash(self, name: UploadName) {
+fn Folders.move_to_trash(self, name: UploadName, trash: Path) {
   io.make_folders(@workspace(name))
-  io.remove_tree(@trash(name), durable: false)
-  io.rename(@published(name), @trash(name))
+  io.rename(@published(name), trash)
 }
 
 // Leftovers only take up space, and the next worker removes them.

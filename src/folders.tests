@@ -54,7 +54,7 @@ test "a set is published, replaced and removed" {
   expect visible_set() == "L S"
   site.publish(draft(site, ["L2", "S2"]))
   expect visible_set() == "L2 S2"
-  for _ in 0..2 { site.unpublish("a.png") }
+  for _ in 0..2 { site.unpublish("a.png", []) }
   site.remove_drafts("a.png", 0)
   expect visible_set() == "no set" and Fs.files.is_empty()
 }
@@ -79,7 +79,7 @@ test "whenever the power fails, a set is whole or absent, and what was finished 
     finished = 1
     site.publish(draft(site, ["L2", "S2"]))
     finished = 2
-    site.unpublish("a.png")
+    site.unpublish("a.png", [])
     finished = 3
   } catch io.Error(_) {}
 
@@ -120,8 +120,7 @@ test "whichever call fails while a set is replaced, the site is left with a whol
   expect visible_set() == "L2 S2" or (not is_published and visible_set() == "L S")
 
   // A delete takes the earlier set too, wherever that was left.
-  site.unpublish("a.png")
-  site.remove_leftovers("a.png", [])
+  site.unpublish("a.png", [])
   expect Fs.files.is_empty()
 }
 
@@ -131,9 +130,9 @@ test "whichever call fails in a delete, sending it again leaves no copy" (lost: 
   site.publish(draft(site, ["L", "S"]))
   calls = each(0..=120)
   Fs.failing_calls = [calls]
-  site.unpublish("a.png") catch _ {
+  site.unpublish("a.png", []) catch _ {
     expect visible_set() == "L S" or visible_set() == "no set"
-    site.unpublish("a.png")
+    site.unpublish("a.png", [])
   }
 
   if calls == 120 { expect not Fs.failing_calls.is_empty() }  // So the faults reach every call.
@@ -146,10 +145,10 @@ test "whichever call fails in a delete, sending it again leaves no copy" (lost: 
 test "leftovers are removed by name, apart from the drafts that a run may still write" {
   site = open_site()
   _ = draft(site, ["L"])
-  site.remove_leftovers("b.png", [])
-  site.remove_leftovers("a.png", [0])
+  site.unpublish("b.png", [])
+  site.unpublish("a.png", [0])
   expect Fs.files.size == 1
-  site.remove_leftovers("a.png", [1])
+  site.unpublish("a.png", [1])
   expect io.list_names("out/.work").is_empty()
 }
 
@@ -161,8 +160,8 @@ test "an earlier set that can't be removed holds up neither its successor nor an
   site.publish(draft(site, ["L2", "S2"]))
   expect visible_set() == "L2 S2"
   io.make_folders("out/b.png")
-  site.unpublish("b.png")
-  expect site.unpublish("a.png") fails io.Error { reason: :denied, .. }
+  site.unpublish("b.png", [])
+  expect site.unpublish("a.png", []) fails io.Error { reason: :denied, .. }
   expect visible_set() == "no set"
 }
 
@@ -176,7 +175,7 @@ test "whatever is stuck in .work, the site shows what was last asked for" (
   site = open_site()
   for id, change in changes.first_items(6) {
     if change is :take_down {
-      site.unpublish("a.png") catch _ {}
+      site.unpublish("a.png", []) catch _ {}
       expect visible_set() == "no set"
       continue
     }

@@ -357,7 +357,7 @@ test "an upload isn't called deleted while a set that it replaced is still on di
 
     process.type_text(delete("a") + delete("b"))
     wait(1s)
-    expect files_in_out().contains("/large.cache/copy")
+    expect files_in_out().ends_with("/large.cache/copy")
     expect events(process.stdout()) == "ready a, ready a, not_deleted a, deleted b"
   })
 }

@@ -89,9 +89,9 @@ fn Worker.delete(edit self, name: UploadName) {
   // from the drafts of runs that aren't gone yet.
   claim @answers.size == (old @answers).size + 1
   claim (@answers.last() == :deleted(Named { upload: name }))
-    == (Folders.unpublish(_, name) returned _ and Folders.remove_leftovers(_, name, _) returned _)
+    == (Folders.unpublish(_, name, _) returned _)
 
-  claim before Folders.remove_leftovers(_, _, spared) {
+  claim before Folders.unpublish(_, _, spared) {
     every id in spared {
       any job in old @uploads.schedule.running { job.upload == id }
     }
@@ -102,10 +102,7 @@ fn Worker.delete(edit self, name: UploadName) {
     @tidy(id)
   }
 
-  {
-    @folders.unpublish(name)
-    @folders.remove_leftovers(name, @uploads.schedule.running.map(job => job.upload))
-  } catch e {
+  @folders.unpublish(name, spared: @uploads.schedule.running.map(job => job.upload)) catch e {
     return @answers.push(:not_deleted(Failure { upload: name, reason: "{e}" }))
   }
 
