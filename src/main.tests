@@ -559,6 +559,21 @@ test "an earlier worker's drafts aren't taken for copies" with scenarios {
   })
 }
 
+test "an earlier worker's drafts that can't be removed hold up only their own delete"
+    with scenarios {
+  with_site(() => {
+    scenarios.write_file("in/a", "pinned")
+    line = "{work_line} --memory 1M"
+    for _ in 0..2 {
+      expect events(run_command(line, input: add("a")).stdout) == "ready a"
+    }
+
+    ran = run_command(line, input: delete("a") + delete("c") + add("b"))
+    expect ran.exit_code == 0 and events(ran.stdout) == "not_deleted a, deleted c, ready b"
+    expect ran.stderr.contains("can't remove drafts")
+  })
+}
+
 test "the worker refuses folders that are missing, overlap or are in use" with scenarios {
   (places, reason) = each(
     ("--originals typo --out other", "--originals isn't a folder"),
