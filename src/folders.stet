@@ -23,6 +23,9 @@ pub fn Folders.open(originals: Path, out: Path) -> Folders {
   claim before io.remove_tree(_, _) { is_outside(originals, out) and is_outside(out, originals) }
   claim if succeeds { is_outside(originals, out) and is_outside(out, originals) }
 
+  // Once it has `out` to itself, nothing that it finds there keeps it from starting.
+  claim if io.lock returned _ { succeeds }
+
   if io.stat(originals)?.kind != :folder { fail error.other("--originals isn't a folder") }
 
   // Otherwise a delete could remove originals, or a set of copies could replace them.
