@@ -29,7 +29,7 @@ SPEC.md is a short brief. These are the answers that the program goes by until t
 - If the disk fails just as a set is published, the upload fails, though its new set may be in place, and whole.
 - An add that a delete cancels gets no answer of its own. Deleting an unknown upload answers `deleted`.
 - `deleted` doesn't wait for the drafts of a run that's still being stopped, which go once it's gone.
-- Drafts or a replaced set that can't be removed are logged, and stay in the hidden folder `.work`. Each delete of that name tries again, and answers `not_deleted` while they're there.
+- Drafts or a replaced set that can't be removed are logged, and stay in the hidden folder `.work`. They don't keep a worker from starting. Each delete of that name tries again, and answers `not_deleted` while they're there.
 - A run fails if it writes no file, an empty one or only a symbolic link, or leaves a process running. When one run fails, the upload's others are stopped.
 - A run is stopped by SIGTERM, and by SIGKILL 2 seconds later, along with all that it started.
 - If the worker is killed, so are its runs. If the stet-exec process that watches a run is killed too, what the run started may live on, outside the next worker's budget.

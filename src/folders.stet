@@ -125,7 +125,9 @@ pub fn Folders.remove_drafts(self, name: UploadName, id: Int) {
   _ = io.remove_folder_if_empty(@workspace(name), durable: false)
 }
 
-pub fn Folders.remove_all_drafts(self) { io.remove_tree(@work()) }
+pub fn Folders.remove_all_drafts(self) {
+  io.remove_tree(@work()) catch e { log_leftovers(e) }
+}
 
 // The disk has shown a file with something in it, where this step's run was to write. A link
 // doesn't count, since it may lead nowhere once the drafts have moved.
@@ -263,7 +265,7 @@ fn Folders.move_to_trash(self, name: UploadName, trash: Path) {
   io.rename(@published(name), trash)
 }
 
-// Leftovers only take up space, and the next worker removes them.
+// Leftovers only take up space. A delete of their name tries again, and so does the next worker.
 // A removal that a signal cut short is left to Worker.shut_down.
 pub fn log_leftovers(cause: io.Error) {
   if cause.reason is not :canceled { Log.line("thumbnails: can't remove drafts: {cause}") }

@@ -35,7 +35,7 @@ pub fn Worker.take_answers(edit self) -> List<Answer> { replace(edit @answers, [
 // Stops the runs and removes their drafts, even after a signal. Their uploads get no answer.
 pub fn Worker.shut_down(edit self) {
   @runs.stop_all()
-  as_cleanup(() => @folders.remove_all_drafts() catch e { log_leftovers(e) })
+  as_cleanup(() => @folders.remove_all_drafts())
 }
 
 pub fn Worker.handle_line(edit self, number: Size, line: [u8]) {
