@@ -574,6 +574,17 @@ test "an earlier worker's drafts that can't be removed hold up only their own de
   })
 }
 
+test "--out may be written with a dot or a slash at its end" with scenarios {
+  out = each("out/.", "./out/.", "out/", "out/./")
+  is_there = each(true, false)
+  with_site(() => {
+    if is_there { scenarios.write_file("out/a/large", "earlier") }
+    line = work_line.replace("--out out", "--out {out}")
+    ran = run_command("{line} --memory 1M", input: add("a") + add("b") + delete("b"))
+    expect events(ran.stdout) == "deleted b, ready a" and files_in_out() == "a/icon a/large"
+  })
+}
+
 test "the worker refuses folders that are missing, overlap or are in use" with scenarios {
   (places, reason) = each(
     ("--originals typo --out other", "--originals isn't a folder"),
