@@ -82,7 +82,8 @@ fn print_plan(plan: Plan, estimator: Estimator) {
 }
 
 fn run_worker(work: Work, sizes: [Preset], estimator: Estimator) {
-  layout = Folders.open(work.originals.path(), work.out.path())
+  // Without the slash, no path could be built on a folder that's written as `out/.`.
+  layout = Folders.open(work.originals.path(), "{work.out.setting()}/")
   limits = Limits { budget: work.memory.bytes, max_jobs: work.jobs, max_overtakes: work.overtakes }
   command = Resizer { program: work.resizer, timeout: work.timeout }
   var state = Worker.new(Uploads.new(sizes, estimator, limits), layout, command)
