@@ -66,6 +66,10 @@ claim never uses Uploads.mark_made except [Worker.handle_ended_runs]
 // So nothing but a request can bring a deleted upload back.
 claim never uses Uploads.add except [Worker.handle_line]
 
+// So only a request to delete a set unpublishes it.
+claim never uses Folders.unpublish except [Worker.delete]
+claim never uses Worker.delete except [Worker.handle_line]
+
 // So the claims on accept_copy cover every set that's published, and every announcement.
 claim never uses Folders.publish except [Worker.accept_copy]
 claim never uses WholeSet.new except [Worker.announce]

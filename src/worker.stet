@@ -41,13 +41,28 @@ pub fn Worker.shut_down(edit self) {
 pub fn Worker.handle_line(edit self, number: Size, line: [u8]) {
   claim if (old @uploads).has_lost_no_job() { @uploads.has_lost_no_job() }
 
+  // No request is passed over.
+  claim line.trim().is_empty() or messages.parse_request(line) called
+  claim after messages.parse_request(_) returned request {
+    if request is :add(new) and (old @uploads).id_of(new.upload) is none {
+      Uploads.add(_, new.upload, Dimensions { width: new.width, height: new.height }) called
+    }
+  }
+
   // Each delete is carried out, and only another add brings the name back.
-  claim every messages.parse_request(_) returned request {
-    if request is :delete(named) { @uploads.id_of(named.upload) is none }
+  claim after messages.parse_request(_) returned request {
+    if request is :delete(named) {
+      Worker.delete(_, named.upload) called and @uploads.id_of(named.upload) is none
+    }
   }
 
   claim before Uploads.add(_, name, _) {
     last messages.parse_request returned :add(new) and new.upload == name
+  }
+
+  // Nothing is deleted unasked.
+  claim before Worker.delete(_, name) {
+    last messages.parse_request returned :delete(named) and named.upload == name
   }
 
   if line.trim().is_empty() { return }
