@@ -9,6 +9,10 @@ SPEC.md is a short brief. These are the answers that the program goes by until t
 - **Does deleting a finished upload remove its copies?** Yes, or a delete that came a moment late would leave them on the site.
 - **Is a run that fails or hangs tried again?** No. Its upload fails, and the site may add it again.
 - **Does the queue outlast the worker?** No. After a restart, the site sends again each request that had no answer.
+- **Must the budget hold if someone kills a run's stet-exec watcher?** It doesn't. The upload fails and its memory is freed, but what the run had started lives on, uncounted and with no time limit, whether or not the worker is killed too. Only the system can stop that, as by a control group for each run.
+- **May a crash lose an earlier set on a disk that can't swap folders?** Yes, between the two renames that replace it. That add had no answer, so the site sends it again and gets a set. The alternative is for the next worker to put the earlier set back, which needs a saved record so that it never brings back a deleted one.
+- **Should `deleted` wait for a run that's being stopped?** No, so that run's drafts outlast the answer, normally by 2 seconds at most. If they then can't be removed, only the log says so. Waiting would also hold up a new upload of that name.
+- **What if the system is briefly out of processes or open files?** The worker exits with 1, as for any resizer that can't be started. The alternative is to try again when a run ends.
 
 ## Rules that must always hold
 1. The estimated memory of running jobs never exceeds the budget. A run that's being killed counts until it's gone.
@@ -22,7 +26,8 @@ SPEC.md is a short brief. These are the answers that the program goes by until t
 ## Other rules
 - The dimensions in a request are trusted. The worker never opens a picture, so a missing original shows up as a failed run.
 - An upload's name is one file name of up to 255 bytes that doesn't begin with a dot. Its file's name is its UTF-8, so a name with half a surrogate pair is refused. A size's name has only lower-case letters, digits, `-` and `_`.
-- A copy's file has its size's name and its original's extension.
+- A copy's file has its size's name and its original's extension. If those come to more than 255 bytes, the upload fails.
+- Any other file that a resizer leaves beside its target is published with the set.
 - A side is rounded to the nearest pixel, and is at least 1. A crop that's cut from a copy is widened to that copy's whole pixels, and such a crop is then only used whole.
 - A copy with as many pixels as the original is never a source.
 - Adding an upload that's in progress is refused. Adding a finished one makes its set again, and the earlier set stays until the new one is whole. On a disk that can't swap two folders, such as NFS, there's a moment between them with neither. If the new one can't be moved in, the earlier one is put back, but a crash in that moment leaves no set until the add is sent again.
@@ -32,7 +37,7 @@ SPEC.md is a short brief. These are the answers that the program goes by until t
 - Drafts or a replaced set that can't be removed are logged, and stay in the hidden folder `.work`. They don't keep a worker from starting. Each delete of that name tries again, and answers `not_deleted` while they're there.
 - A run fails if it writes no file, an empty one or only a symbolic link, or leaves a process running. When one run fails, the upload's others are stopped.
 - A run is stopped by SIGTERM, and by SIGKILL 2 seconds later, along with all that it started.
-- If the worker is killed, so are its runs. If the stet-exec process that watches a run is killed too, what the run started may live on, outside the next worker's budget.
+- If the worker is killed, so are its runs.
 - What a resizer prints is dropped, apart from its errors, which go to the worker's.
 - The worker exits with 1 if the resizer can't be started or the site stops taking answers by closing the pipe. It won't start if another worker has `--out`, or if `--out` and `--originals` overlap.
 - Blank lines and unknown fields in requests are ignored.

@@ -61,7 +61,7 @@ The budget is on estimates, and not on what a resizer really uses, so measure yo
 It's run with no shell, as `PROGRAM SOURCE TARGET WxH+X+Y WxH`. It has to cut the first rectangle out of SOURCE, scale that to exactly the second size, write TARGET and exit with 0. For an image tool of your choice, write a short script that passes those on. The paths hold the upload's name, so if the tool gives a meaning to such marks as `%` or `[`, keep them out of names.
 
 ## What's proved
-The proofs take the word of Stet's library for what a file call did, and for when a process is gone.
+The proofs take the word of Stet's library for what a file call did, and for when a process is gone. It's wrong about that if a run's watcher is killed, as NOTES.md explains.
 
 **The budget.** The schedule never admits jobs whose estimates add up to more than `--memory`, or more jobs than `--jobs`. Each run of the resizer is of one job that it has just admitted, and that job's bytes are the estimate above for its copy. They're freed only when the run is reported gone, or if it was never started. An upload is turned away for its size just if one of its jobs exceeds the whole budget.
 
@@ -80,12 +80,13 @@ The proofs take the word of Stet's library for what a file call did, and for whe
 - The worker panics if it's about to free a job that isn't running, or to name a draft by an invalid name. Nothing proves that it never panics.
 
 ## What's only tested
-- Reading the command line and the requests, printing the answers, and the names of the copies' files.
+- Reading the command line and the requests, printing the answers, and the names of the originals', the sets' and the copies' files.
 - That a copy has the right shape and shows the middle, that the original is read only when no copy will do, and that a chain of cuts loses nothing at any of the four edges.
 - That the resizer gets its arguments in the right form. The budget is also measured from inside simulated runs.
 - That no job waits without a reason, and that every upload gets its answer.
 - That a set is whole or absent, and that answers stay true, through a crash, a power cut or a failing disk. A disk that can't swap folders is only simulated.
 - That timeouts, deletes and signals really end a run, and that drafts are removed.
+- That drafts which can't be removed hold up no other upload, and keep no deleted set on the site.
 - That SIGKILL on the worker ends its runs, and that a process which lives on anyway can't write into the next worker's sets.
 
 The scripts in test/ use real processes and pictures, and a backlog of 10,000 uploads.
