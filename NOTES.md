@@ -30,10 +30,9 @@ SPEC.md is a short brief. These are the answers that the program goes by until t
 - Any other file that a resizer leaves beside its target is published with the set.
 - A side is rounded to the nearest pixel, and is at least 1. A crop that's cut from a copy is widened to that copy's whole pixels, and such a crop is then only used whole.
 - A copy with as many pixels as the original is never a source.
-- Adding an upload that's in progress is refused. Adding a finished one makes its set again, and the earlier set stays until the new one is whole. On a disk that can't swap two folders, such as NFS, there's a moment between them with neither. If the new one can't be moved in, the earlier one is put back, but a crash in that moment leaves no set until the add is sent again.
+- Adding an upload that's in progress is refused. Adding a finished one makes its set again, and the earlier set stays until the new one is whole. On a disk that can't swap two folders, such as NFS, there's a moment between them with neither. If the new one can't be moved in, the earlier one is put back.
 - If the disk fails just as a set is published, the upload fails, though its new set may be in place, and whole.
 - An add that a delete cancels gets no answer of its own. Deleting an unknown upload answers `deleted`.
-- `deleted` doesn't wait for the drafts of a run that's still being stopped, which go once it's gone.
 - Drafts or a replaced set that can't be removed are logged, and stay in the hidden folder `.work`. They don't keep a worker from starting. Each delete of that name tries again, and answers `not_deleted` while they're there.
 - A run fails if it writes no file, an empty one or only a symbolic link, or leaves a process running. When one run fails, the upload's others are stopped.
 - A run is stopped by SIGTERM, and by SIGKILL 2 seconds later, along with all that it started.

@@ -71,7 +71,7 @@ The proofs take the word of Stet's library for what a file call did, and for whe
 
 **Announcing.** A set is published only after each of its runs has exited with 0 and left nothing running, and while none of its jobs is running. Publishing moves nothing until each copy has been seen as a file that's neither empty nor a link, and the drafts have been synced. `ready` is answered only after they've been durably moved to the upload's name. The proof stops at the answer, before it's printed.
 
-**Deleting.** Each delete that's read is carried out, and none that wasn't. It ends its upload, tells each of its runs to stop, and keeps the other uploads in progress. Only an upload in progress has runs started or is announced, and only another add brings its name back. The answer is `deleted` only if its published set is gone, and so is all that was listed in its folder in `.work`, apart from the drafts of runs that aren't gone yet. That those go later is only tested.
+**Deleting.** Each line that's parsed as a delete is carried out, and no other line deletes anything. A delete ends its upload, tells each of its runs to stop, and keeps the other uploads in progress. Only an upload in progress has runs started or is announced, and only another add brings its name back. The answer is `deleted` only if its published set is gone, and so is all that was listed in its folder in `.work`, apart from the drafts of runs that aren't gone yet. That those go later is only tested.
 
 **Originals.** The worker starts only if neither of `--originals` and `--out` lies in the other, and each run's target is a path below `--out`. That goes by the paths, so it doesn't cover an original that's a link into `--out`, or a resizer that writes elsewhere.
 
