@@ -89,6 +89,7 @@ test "whenever the power fails, a set is whole or absent, and what was finished 
 }
 
 test "without swaps, a power cut may leave no set, but never a part or a mix" (lost: u8) {
+  set_time_limit(120s)
   Fs.supports_swaps = false
   site = open_site()
   site.publish(draft(site, ["L", "S"]))
