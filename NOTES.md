@@ -1,18 +1,10 @@
 # Notes
 
 ## Open questions
-SPEC.md is a short brief. These are the answers that the program goes by until the owner says otherwise.
+These are the answers that the program goes by until the owner says otherwise.
 
-- **What counts as being overtaken?** An upload is waiting while one of its copies lacks only memory or a free slot. Each job of a later upload that starts meanwhile overtakes it once. The count covers the upload's whole stay, and doesn't start again for each copy.
-- **What if one job needs more than the whole budget?** The upload fails at once. Running it alone would break the budget.
-- **What if an upload is smaller than a size?** It isn't enlarged, since that would make a copy from a smaller picture. The copy has the size's shape and fewer pixels.
-- **Does deleting a finished upload remove its copies?** Yes, or a delete that came a moment late would leave them on the site.
-- **Is a run that fails or hangs tried again?** No. Its upload fails, and the site may add it again.
-- **Does the queue outlast the worker?** No. After a restart, the site sends again each request that had no answer.
-- **Must the budget hold if someone kills a run's stet-exec watcher?** It doesn't. The upload fails and its memory is freed, but what the run had started lives on, uncounted and with no time limit, whether or not the worker is killed too. Only the system can stop that, as by a control group for each run.
-- **May a crash lose an earlier set on a disk that can't swap folders?** Yes, between the two renames that replace it. That add had no answer, so the site sends it again and gets a set. The alternative is for the next worker to put the earlier set back, which needs a saved record so that it never brings back a deleted one.
-- **Should `deleted` wait for a run that's being stopped?** No, so that run's drafts outlast the answer, normally by 2 seconds at most. If they then can't be removed, only the log says so. Waiting would also hold up a new upload of that name.
-- **What if the system is briefly out of processes or open files?** The worker exits with 1, as for any resizer that can't be started. The alternative is to try again when a run ends.
+- **What if a crash loses a set in the middle of an update, on a disk that can't swap folders?** That loss is settled below, but sending an update again doesn't mend it, since an update never creates a set. It answers `it has no set to update`, and the site has to add the upload.
+- **What if an original is a link that leads out of `--originals`?** The worker may read nothing there, so it can't see that file's length or time. An update then keeps nothing, and doesn't notice a change while it's under way. The same goes for any original that the worker can't look at. The alternative is to let the worker read outside `--originals`.
 
 ## Rules that must always hold
 1. The estimated memory of running jobs never exceeds the budget. A run that's being killed counts until it's gone.
@@ -22,6 +14,9 @@ SPEC.md is a short brief. These are the answers that the program goes by until t
 5. Once an upload is deleted, nothing more is started or announced for it, and none of its copies stay.
 6. A run that hangs is killed, and one bad upload doesn't stop the others.
 7. The worker never changes or removes an original.
+8. An update never keeps, or makes a copy from, a copy of an earlier original, as far as length and time can tell.
+9. After an update's `ready`, the set has just the copies that an add would give, with the same dimensions and showing the same parts.
+10. Every rule that holds for an add holds for an update.
 
 ## Other rules
 - The dimensions in a request are trusted. The worker never opens a picture, so a missing original shows up as a failed run.
@@ -30,7 +25,7 @@ SPEC.md is a short brief. These are the answers that the program goes by until t
 - Any other file that a resizer leaves beside its target is published with the set.
 - A side is rounded to the nearest pixel, and is at least 1. A crop that's cut from a copy is widened to that copy's whole pixels, and such a crop is then only used whole.
 - A copy with as many pixels as the original is never a source.
-- Adding an upload that's in progress is refused. Adding a finished one makes its set again, and the earlier set stays until the new one is whole. On a disk that can't swap two folders, such as NFS, there's a moment between them with neither. If the new one can't be moved in, the earlier one is put back.
+- Adding an upload whose add is in progress is refused. Adding a finished one makes its set again, and the earlier set stays until the new one is whole. On a disk that can't swap two folders, such as NFS, there's a moment between them with neither. If the new one can't be moved in, the earlier one is put back.
 - If the disk fails just as a set is published, the upload fails, though its new set may be in place, and whole.
 - An add that a delete cancels gets no answer of its own. Deleting an unknown upload answers `deleted`.
 - Drafts or a replaced set that can't be removed are logged, and stay in the hidden folder `.work`. They don't keep a worker from starting. Each delete of that name tries again, and answers `not_deleted` while they're there.
@@ -40,3 +35,25 @@ SPEC.md is a short brief. These are the answers that the program goes by until t
 - What a resizer prints is dropped, apart from its errors, which go to the worker's.
 - The worker exits with 1 if the resizer can't be started or the site stops taking answers by closing the pipe. It won't start if another worker has `--out`, or if `--out` and `--originals` overlap.
 - Blank lines and unknown fields in requests are ignored.
+
+### Updates
+- An update keeps a copy if the set's record has it under that size's name, with the part and the dimensions that are wanted now, and its file isn't missing, empty or a link. It makes the other sizes, and drops the other copies.
+- It keeps nothing if the original is missing or has changed since the set was begun, if the request's dimensions aren't the set's, if the set holds anything but its copies and its record, or if the record is missing or can't be read.
+- A set is begun when its add is read, or when its update stops being held. If the original changes during an add, the add goes on, and the next update keeps nothing.
+- A kept crop that was widened is still only used whole. A copy that isn't kept is never a source, and a kept copy needs no memory.
+- With nothing to make or drop, the set is untouched. With no set, the update fails. Only a folder is a set.
+- An update fails if its original's length or time changes, or if the original comes or goes. That's looked at before and after each run, and just before the set is replaced.
+- At most `--updates` are under way. The rest are held, and begin in the order that they came. One that has failed or been canceled makes room at once, though its runs have their memory until they're gone.
+- An update of a name with an add or an update in progress, held or not, is refused. An add or a delete cancels the name's update, which gets no answer. That's so even if the add then fails.
+
+### Settled by the owner
+- **What counts as being overtaken?** An upload is waiting while one of its copies lacks only memory or a free slot. Each job of a later upload that starts meanwhile overtakes it once. The count covers the upload's whole stay, and doesn't start again for each copy.
+- **What if one job needs more than the whole budget?** The upload fails at once. Running it alone would break the budget.
+- **What if an upload is smaller than a size?** It isn't enlarged, since that would make a copy from a smaller picture. The copy has the size's shape and fewer pixels.
+- **Does deleting a finished upload remove its copies?** Yes, or a delete that came a moment late would leave them on the site.
+- **Is a run that fails or hangs tried again?** No. Its upload fails, and the site may add it again.
+- **Does the queue outlast the worker?** No. After a restart, the site sends again each request that had no answer.
+- **Must the budget hold if someone kills a run's stet-exec watcher?** It doesn't. The upload fails and its memory is freed, but what the run had started lives on, uncounted and with no time limit, whether or not the worker is killed too. Only the system can stop that, as by a control group for each run.
+- **May a crash lose an earlier set on a disk that can't swap folders?** Yes, between the two renames that replace it. The request had no answer, so the site sends it again. An add then makes a set, and an update finds none.
+- **Should `deleted` wait for a run that's being stopped?** No, so that run's drafts outlast the answer, normally by 2 seconds at most. If they then can't be removed, only the log says so. Waiting would also hold up a new upload of that name.
+- **What if the system is briefly out of processes or open files?** The worker exits with 1, as for any resizer that can't be started.
