@@ -11,7 +11,12 @@ pub data Step {
   // False if this cut or a source's was widened to whole pixels, so that the copy shows a sliver
   // beyond its view.
   is_exact: Bool,
+  // An earlier set has this copy, so nothing is run for it. It has no source among the steps.
+  is_kept: Bool,
 }
+
+// A copy that exists. It keeps any sliver that it was made with, whatever sizes are wanted later.
+pub data MadeCopy { name: PresetName, view: View, is_exact: Bool }
 
 pub type Plan { pub readonly original: Dimensions, pub readonly steps: List<Step> }
   // No copy is made from a smaller picture, or from a crop that lacks part of it.
@@ -39,7 +44,8 @@ fn Step.can_supply(self, view: View) -> Bool {
   @view.covers(view) and @view.area() > view.area() and (@is_exact or @view.shows_same_part(view))
 }
 
-pub fn Plan.new(original: Dimensions, wanted: [Preset]) -> Plan {
+// Keeps each copy in `reusable` that's just as it's wanted, and plans the others.
+pub fn Plan.new(original: Dimensions, wanted: [Preset], reusable: [MadeCopy] = []) -> Plan {
   claim result.original == original and result.steps.size == wanted.size
 
   // Every size is planned.
@@ -51,24 +57,25 @@ pub fn Plan.new(original: Dimensions, wanted: [Preset]) -> Plan {
 
   // The largest come first, so that every possible source of a copy is planned before it.
   for preset in wanted.sorted_by(each => -each.view_of(original).area()) {
-    plan.add(preset.name, preset.view_of(original))
+    plan.add(preset.name, preset.view_of(original), reusable)
   }
 
   plan
 }
 
-fn Plan.add(edit self, name: PresetName, view: View) {
+fn Plan.add(edit self, name: PresetName, view: View, reusable: [MadeCopy]) {
   proved require View.of_original(@original).covers(view)
 
-  source = @smallest_source(view)
+  kept = reusable.first_where(made => made.name == name and made.view == view)
+  source = if kept is none { @smallest_source(view) } else { none }
   from = @view_at(source)
-  @steps.push(Step {
-    name,
-    view,
-    source,
-    cut: from.cut_for(view),
-    is_exact: from.cuts_exactly(view) and (source.map(at => @steps[at].is_exact) else true),
-  })
+  is_exact = match kept {
+    some(made) => made.is_exact
+    none => from.cuts_exactly(view) and (source.map(at => @steps[at].is_exact) else true)
+  }
+
+  cut = from.cut_for(view)
+  @steps.push(Step { name, view, source, cut, is_exact, is_kept: kept is not none })
 }
 
 // The original wins a tie, since a copy of its size would lose quality and save no memory.
@@ -85,4 +92,8 @@ fn Plan.smallest_source(self, view: View) -> Size? {
 
 pub fn Plan.view_at(self, source: Size?) -> View {
   if source is some(at) { @steps[at].view } else { View.of_original(@original) }
+}
+
+pub fn Plan.copies(self) -> List<MadeCopy> {
+  @steps.map(step => MadeCopy { name: step.name, view: step.view, is_exact: step.is_exact })
 }

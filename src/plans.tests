@@ -1,17 +1,23 @@
 import ./geometry { Axis }
 import ./presets { Mode }
 
-fn plan_for(upload: Str, sizes: Str) -> Plan {
+fn plan_for(upload: Str, sizes: Str, reusable: [MadeCopy] = []) -> Plan {
   original = Dimensions.read(upload) else panic("bad dimensions")
-  Plan.new(original, sizes.words().map(size => Preset.read(size) else panic("a bad size")))
+  Plan.new(
+    original,
+    sizes.words().map(size => Preset.read(size) else panic("a bad size")),
+    reusable,
+  )
 }
 
-// Lists each copy and its source, in the order of the plan.
-fn sources(upload: Str, sizes: Str) -> Text {
-  plan = plan_for(upload, sizes)
-  plan.steps
-    .map(step => "{step.name}<{step.source.map(at => plan.steps[at].name) else "original"}")
-    .join(" ")
+// Lists each copy and its source, in the order of the plan, given a set of the `earlier` sizes.
+fn sources(upload: Str, sizes: Str, earlier: Str = "") -> Text {
+  plan = plan_for(upload, sizes, plan_for(upload, earlier).copies())
+  plan.steps.map(step => "{step.name}<{source_name(plan, step)}").join(" ")
+}
+
+fn source_name(plan: Plan, step: Step) -> Text {
+  if step.is_kept { "kept" } else { step.source.map(at => plan.steps[at].name) else "original" }
 }
 
 test "each copy comes from the smallest one that will do, in whatever order they're given" {
@@ -48,6 +54,34 @@ test "a copy of a copy with a sliver has the sliver too" {
   expect sources("13x6", "a=crop:11x5 b=crop:6x3 c=crop:4x2 d=crop:1x1") == "a<original b<a c<b d<a"
 }
 
+test "a missing copy comes from the smallest kept or new one that will do" {
+  sizes = "xl=fit:2000x2000 l=fit:1600x1600 m=fit:800x800 s=fit:400x400 xs=fit:100x100"
+  expect sources("4000x3000", sizes, earlier: "l=fit:1600x1600 xs=fit:100x100")
+    == "xl<original l<kept m<l s<m xs<kept"
+}
+
+test "a copy is kept for its name, part and dimensions, whatever box asked for them" {
+  (earlier, expected) = each(
+    ("a=fit:400x300", "a<kept b<a"),
+    ("a=crop:400x300", "a<kept b<a"),
+    ("a=fit:800x800", "a<original b<a"),
+    ("renamed=fit:400x400", "a<original b<a"),
+  )
+  expect sources("4000x3000", "a=fit:400x400 b=fit:40x40", earlier) == expected
+}
+
+test "a copy with the right dimensions isn't kept if it shows another part" {
+  expect sources("4001x3000", "a=fit:400x400", earlier: "a=crop:400x300") == "a<original"
+}
+
+test "a kept copy has the sliver that it was made with, and not the one that an add would give" {
+  crops = "square=crop:300x300 tall=crop:50x99"
+  expect sources("4001x3000", crops, earlier: "all=fit:801x801 square=crop:300x300")
+    == "square<kept tall<original"
+  expect sources("4001x3000", "all=fit:801x801 {crops}", earlier: "square=crop:300x300")
+    == "all<original square<kept tall<square"
+}
+
 type SmallSide = Int where 1 <= it <= 40
 
 type Direction = across | down
@@ -57,20 +91,27 @@ fn along(view: View, direction: Direction) -> Axis {
 }
 
 // Follows the cuts back to the original, and returns the two edges that a copy really has there. It
-// goes by the cuts and the pixels alone, as a resizer does.
-fn real_edges(plan: Plan, picture: Size?, direction: Direction) -> (F64, F64) {
+// goes by the cuts and the pixels alone, as a resizer does. A kept copy is followed into the
+// `earlier` plans, of which the latest is last.
+fn real_edges(plan: Plan, picture: Size?, direction: Direction, earlier: [Plan]) -> (F64, F64) {
   at = picture else return (0.0, F64(along(plan.view_at(none), direction).pixels))
   step = plan.steps[at]
-  (start, end) = real_edges(plan, step.source, direction)
+  if step.is_kept {
+    before = earlier[earlier.size - 1]
+    position = before.steps.find_where(other => other.name == step.name) else panic("it's new")
+    return real_edges(before, position, direction, earlier[..earlier.size - 1])
+  }
+
+  (start, end) = real_edges(plan, step.source, direction, earlier)
   pixel = (end - start) / F64(along(plan.view_at(step.source), direction).pixels)
   cut = if direction is :across { step.cut.across } else { step.cut.down }
   (start + F64(cut.start) * pixel, start + F64(cut.end) * pixel)
 }
 
 // A copy lacks nothing at any of its four edges, and shows nothing more unless it has a sliver.
-fn expect_edges(plan: Plan, at: Size) {
+fn expect_edges(plan: Plan, at: Size, earlier: [Plan] = []) {
   for direction in Direction.all {
-    (start, end) = real_edges(plan, at, direction)
+    (start, end) = real_edges(plan, at, direction, earlier)
     wanted = along(plan.steps[at].view, direction).span
     for extra in [F64(wanted.start) - start, end - F64(wanted.end)] {
       expect extra >= -1e-9 and (extra <= 1e-9 or not plan.steps[at].is_exact)
@@ -85,6 +126,34 @@ test "a chain of cuts loses nothing of a wide or a tall upload" {
       plan = plan_for("{width}x{height}", sizes)
       for at in 0..plan.steps.size { expect_edges(plan, at) }
     }
+  }
+}
+
+test "whichever sizes come and go, a chain of updates loses nothing, and gives an add's copies" (
+  width: SmallSide,
+  height: SmallSide,
+  choices: [u8; 4],
+) {
+  all = "a=fit:24x24 b=crop:15x15 c=crop:11x5 d=crop:5x11 e=crop:4x3 f=crop:3x4 g=crop:1x1".words()
+    .list()
+  var earlier = List<Plan>()
+  for choice in choices {
+    var chosen = List<Str>()
+    for bit, size in all {
+      if (Int(choice) >> bit) % 2 == 1 { chosen.push(size) }
+    }
+
+    had = earlier.last()?.copies() else []
+    plan = plan_for("{width}x{height}", chosen.join(" "), had)
+    afresh = plan_for("{width}x{height}", chosen.join(" "))
+    expect plan.steps.size == afresh.steps.size
+    for at, step in plan.steps {
+      expect step.name == afresh.steps[at].name and step.view == afresh.steps[at].view
+      expect step.is_kept == had.any(made => made.name == step.name)
+      expect_edges(plan, at, earlier)
+    }
+
+    earlier.push(plan)
   }
 }
 
