@@ -4,8 +4,10 @@ import clock
 import error
 import file_details
 import io
+import json
 import system { components_of }
 import ./messages { UploadName }
+import ./records { Record, Stamp }
 import ./uploads { Upload }
 
 // Ids begin at 0 in every worker. `session` is random, so that a run that has outlived an earlier
@@ -61,6 +63,9 @@ pub fn file_name(upload: Upload, step: Size) -> Text {
   if upload.name.cut_last('.') is (_, some(extension)) { "{size}.{extension}" } else { size }
 }
 
+// No copy's name begins with a dot.
+const record_name = ".thumbnails.json"
+
 // The path begins with the folder's names, and only goes down from there. An invalid path counts,
 // since it names no file.
 spec fn is_below(path: Path, folder: Path) -> Bool {
@@ -86,6 +91,13 @@ fn on_disk(name: Str) -> Text { system.decode_file_name(name.bytes) }
 fn Folders.work(self) -> Path { below(@out, ".work") }
 fn Folders.published(self, name: UploadName) -> Path { "{@out}/{on_disk(name)}" }
 pub fn Folders.original(self, name: UploadName) -> Path { "{@originals}/{on_disk(name)}" }
+
+// This is none if the original is missing, or can't be looked at. The resizer may still be able to
+// read it, as through a link that leads out of --originals.
+pub fn Folders.stamp(self, name: UploadName) -> Stamp? {
+  found = try (io.stat(@original(name)) catch _ { none })
+  Stamp { length: found.size, modified: found.modified }
+}
 
 // All of a name's copies that aren't published are in here, so that a delete can find them.
 fn Folders.workspace(self, name: UploadName) -> Path { below(@work(), on_disk(name)) }
@@ -173,9 +185,18 @@ pub fn Folders.publish(self, upload: Upload) {
 
   drafts = @drafts(upload.name, upload.id)
   target = @published(upload.name)
+  @save_record(upload)
   io.sync_tree(drafts)
   if not io.exists(target) { return io.rename(drafts, target) }
   if not io.swap(drafts, target) { @replace_without_swap(upload) }
+}
+
+fn Folders.save_record(self, upload: Upload) {
+  // If the original has changed, the copies may be of either version, even once it's put back.
+  stamp = if @stamp(upload.name) == upload.stamp { upload.stamp } else { none }
+  record = Record { original: upload.plan.original, stamp, copies: upload.plan.copies() }
+  path = below(@drafts(upload.name, upload.id), record_name)
+  io.save(path, json.encode(record), durable: false)
 }
 
 // There's a moment with no set. If the new one can't be moved in, the earlier one is put back.

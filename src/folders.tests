@@ -11,20 +11,20 @@ fn open_site() -> Folders {
   Folders.open("in", "out")
 }
 
-fn upload_named(name: UploadName, id: Int = 0) -> Upload {
+fn upload_named(name: UploadName, id: Int = 0, stamp: Stamp? = none) -> Upload {
   var all = uploads.Uploads.new(
     ["large=fit:8x8", "small=fit:4x4"].map(size => Preset.read(size) else panic("a bad size")),
     Estimator { overhead: 0, bytes_per_pixel: 1 },
     Limits { budget: 999, max_jobs: 1, max_overtakes: 0 },
   )
   for earlier in 0..id { all.add("{earlier}", Dimensions { width: 9, height: 9 }) }
-  all.add(name, Dimensions { width: 9, height: 9 })
+  all.add(name, Dimensions { width: 9, height: 9 }, stamp)
   all.remove(id)
 }
 
 // Writes the first drafts of a.png, one for each of `contents`.
 fn draft(site: Folders, contents: [Str], id: Int = 0) -> Upload {
-  upload = upload_named("a.png", id)
+  upload = upload_named("a.png", id, site.stamp("a.png"))
   site.prepare_drafts(upload)
   for step, text in contents { io.save(site.draft(upload, step), text, durable: false) }
   upload
@@ -37,9 +37,15 @@ fn pin(folder: Path) {
   file_details.chmod("{folder}/pinned", 0x140)
 }
 
+fn saved_record() -> Record {
+  json.decode_saved<Record>(io.read("out/a.png/{record_name}"))
+}
+
 fn visible_set() -> Text {
   if not io.exists("out/a.png") { return "no set" }
-  io.list_names("out/a.png").map(name => io.read_text("out/a.png/{name}")).join(" ")
+  names = io.list_names("out/a.png")
+  expect names.has(record_name) and saved_record().copies.size == 2
+  names.filter(name => name != record_name).map(name => io.read_text("out/a.png/{name}")).join(" ")
 }
 
 test "a copy is named for its size, with the original's extension" {
@@ -57,6 +63,17 @@ test "a set is published, replaced and removed" {
   for _ in 0..2 { site.unpublish("a.png", []) }
   site.remove_drafts("a.png", 0)
   expect visible_set() == "no set" and Fs.files.is_empty()
+}
+
+test "a set's record has its original's stamp, unless that changed while the set was made" {
+  is_replaced = each(false, true)
+  site = open_site()
+  io.save("in/a.png", "picture")
+  upload = draft(site, ["L", "S"])
+  if is_replaced { io.save("in/a.png", "another picture") }
+  site.publish(upload)
+  expect saved_record().stamp?.length == if is_replaced { none } else { 7 }
+  expect saved_record().copies == upload.plan.copies()
 }
 
 test "a set with a missing or empty copy isn't published" {

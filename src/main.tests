@@ -135,10 +135,18 @@ fn events(output: Str) -> Text {
 }
 
 // A draft's path is given without its upload's name and its random session, as in .work/0/large.
+// A set's record is listed only if no copy is beside it.
 fn files_in_out() -> Text {
   paths = main_host().edit_disk(disk => disk.files.keys())
-  paths.filter_map(path => path.strip_prefix("out/")).map(without_session).sorted().join(" ")
+  listed = paths.filter(path => {
+    folder = path.strip_suffix(record_file) else return true
+    not paths.any(other => other != path and other.starts_with(folder))
+  })
+
+  listed.filter_map(path => path.strip_prefix("out/")).map(without_session).sorted().join(" ")
 }
+
+const record_file = ".thumbnails.json"
 
 fn without_session(path: Str) -> Text {
   if path.strip_prefix(".work/")?.cut('-') is some((_, some(rest))) { ".work/{rest}" } else { path }

@@ -5,6 +5,7 @@ import ./memory { Estimator, estimate }
 import ./messages { UploadName }
 import ./plans { Plan }
 import ./presets { Preset }
+import ./records { Stamp }
 import ./schedule { Job, Limits, Schedule }
 
 // An id is never used again, so the last runs of a deleted upload can't be taken for those of a new
@@ -13,6 +14,7 @@ pub type Upload {
   pub readonly id: Int,
   pub readonly name: UploadName,
   pub readonly plan: Plan,
+  pub readonly stamp: Stamp?,  // its original's, as its set was begun
   jobs: List<Job>,
   is_made: List<Bool>,
 }
@@ -123,7 +125,7 @@ pub fn Uploads.id_of(self, name: Str) -> Int? {
 pub fn Uploads.get(self, id: Int) -> read Upload? { @by_id.get(id) }
 pub fn Uploads.running_jobs(self, id: Int) -> List<Job> { @schedule.running_jobs(id) }
 
-pub fn Uploads.add(edit self, name: UploadName, original: Dimensions) {
+pub fn Uploads.add(edit self, name: UploadName, original: Dimensions, stamp: Stamp? = none) {
   require @id_of(name) is none
   claim @schedule.running == old @schedule.running
   claim if (old self).has_lost_no_job() { @has_lost_no_job() }
@@ -139,6 +141,7 @@ pub fn Uploads.add(edit self, name: UploadName, original: Dimensions) {
     @by_id.get(old @next_id) is some(upload)
       and upload.name == name
       and upload.plan == planned
+      and upload.stamp == stamp
       and not upload.is_made.has(true)
   }
 
@@ -156,7 +159,7 @@ pub fn Uploads.add(edit self, name: UploadName, original: Dimensions) {
     jobs.push(Job { upload: id, step: at, bytes: Int(bytes) })
   }
 
-  upload = Upload { id, name, plan, jobs, is_made: List.filled(jobs.size, false) }
+  upload = Upload { id, name, plan, stamp, jobs, is_made: List.filled(jobs.size, false) }
 
   // allow(slow-guard): It looks only at this upload's few jobs.
   @schedule.join(id, upload.jobs_from(none))

@@ -33,4 +33,4 @@ assert worker.returncode == 0
 counts = collections.Counter(last_events.values())
 assert counts == {"ready": 300, "deleted": 10_000, "failed": 1}, counts
 sets = {name: sorted(os.listdir(f"out/{name}")) for name in os.listdir("out")}
-assert sets == {f"kept{n}": ["icon", "large"] for n in range(300)}
+assert sets == {f"kept{n}": [".thumbnails.json", "icon", "large"] for n in range(300)}

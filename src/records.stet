@@ -1,0 +1,17 @@
+// How a set was made. Each set's folder holds this, so that any later worker can tell which of its
+// copies are still good.
+import json { Json }
+import system { FileTime }
+import ./geometry { Dimensions }
+import ./plans { MadeCopy }
+
+// All that the worker knows of what's in an original.
+pub data Stamp { length: Int, modified: FileTime }
+
+pub data Record {
+  original: Dimensions,
+  stamp: Stamp?,  // none if the original couldn't be seen, or changed while the set was made
+  copies: List<MadeCopy>,
+}
+
+pub Record is Json { is_saved = true }
