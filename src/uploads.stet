@@ -3,10 +3,17 @@
 import ./geometry { Dimensions }
 import ./memory { Estimator, estimate }
 import ./messages { UploadName }
-import ./plans { Plan }
+import ./plans { MadeCopy, Plan }
 import ./presets { Preset }
 import ./records { Stamp }
 import ./schedule { Job, Limits, Schedule }
+
+// An add makes every copy afresh, and an update may keep some that its set already has.
+pub type Kind = add | update(reusable: List<MadeCopy>)
+
+pub fn Kind.reusable(self) -> List<MadeCopy> {
+  if self is :update(reusable) { reusable } else { [] }
+}
 
 // An id is never used again, so the last runs of a deleted upload can't be taken for those of a new
 // one with its name.
@@ -15,11 +22,25 @@ pub type Upload {
   pub readonly name: UploadName,
   pub readonly plan: Plan,
   pub readonly stamp: Stamp?,  // its original's, as its set was begun
+  pub readonly is_update: Bool,
   jobs: List<Job>,
   is_made: List<Bool>,
 }
-  claim @jobs.size == @plan.steps.size and @is_made.size == @plan.steps.size
-  claim every at, job in @jobs { job.upload == @id and job.step == at }
+  claim @is_made.size == @plan.steps.size and schedule.has_no_repeats(@jobs)
+  // Each copy is either kept or has one job.
+  claim every job in @jobs {
+    job.upload == @id and @plan.steps.get(job.step) is some(step) and not step.is_kept
+  }
+  claim every at, step in @plan.steps {
+    if step.is_kept {
+      @is_made[at]
+    } else {
+      any job in @jobs { job.step == at }
+    }
+  }
+  claim every job in @jobs {
+    every other in @jobs { other == job or other.step != job.step }
+  }
   claim every at, step in @plan.steps {
     if @is_made[at] and step.source is some(from) { @is_made.get(from) == true }
   }
@@ -28,22 +49,33 @@ pub spec fn Upload.has_copy(self, step: Int) -> Bool { @is_made.get(step) == tru
 
 // The job is one of this upload's. Its source exists, and its copy doesn't yet.
 pub spec fn Upload.needs(self, job: Job) -> Bool {
-  @jobs.get(job.step) == job
+  @jobs.has(job)
     and not @has_copy(job.step)
     and @plan.steps.get(job.step) is some(step)
     and if step.source is some(from) { @has_copy(from) } else { true }
 }
 
-fn Upload.jobs_from(self, source: Size?) -> List<Job> {
+pub fn Upload.is_whole(self) -> Bool { not @is_made.has(false) }
+
+// The jobs that read the original or a kept copy.
+fn Upload.first_jobs(self) -> List<Job> {
+  @jobs.filter(job => @plan.steps[job.step].source.map(from => @is_made[from]) else true)
+}
+
+fn Upload.jobs_from(self, source: Size) -> List<Job> {
   claim schedule.has_no_repeats(result)
   claim every job: Job {
-    result.has(job) == (@jobs.get(job.step) == job and @plan.steps[job.step].source == source)
+    result.has(job) == (@jobs.has(job) and @plan.steps[job.step].source == source)
   }
 
   @jobs.filter(job => @plan.steps[job.step].source == source)
 }
 
 pub data TooLarge { bytes: i128, budget: Size }
+
+pub TooLarge is Shown {
+  fn text(self) -> Text { "a copy needs {@bytes} bytes, and the budget is {@budget}" }
+}
 
 pub type Uploads {
   sizes: List<Preset>,
@@ -79,8 +111,8 @@ pub type Uploads {
   }
 
 spec fn Upload.is_estimated_by(self, estimator: Estimator) -> Bool {
-  every at, job in @jobs {
-    @plan.steps.get(at) is some(step) and job.bytes == estimate(estimator, @plan, step)
+  every job in @jobs {
+    @plan.steps.get(job.step) is some(step) and job.bytes == estimate(estimator, @plan, step)
   }
 }
 
@@ -125,15 +157,21 @@ pub fn Uploads.id_of(self, name: Str) -> Int? {
 pub fn Uploads.get(self, id: Int) -> read Upload? { @by_id.get(id) }
 pub fn Uploads.running_jobs(self, id: Int) -> List<Job> { @schedule.running_jobs(id) }
 
-pub fn Uploads.add(edit self, name: UploadName, original: Dimensions, stamp: Stamp? = none) {
+pub fn Uploads.add(
+  edit self,
+  name: UploadName,
+  original: Dimensions,
+  stamp: Stamp? = none,
+  kind: Kind = :add,
+) {
   require @id_of(name) is none
   claim @schedule.running == old @schedule.running
   claim if (old self).has_lost_no_job() { @has_lost_no_job() }
 
   // An upload is turned away only if one of its jobs is larger than the whole budget.
-  spec planned = Plan.new(original, old @sizes)
+  spec planned = Plan.new(original, old @sizes, kind.reusable())
   claim fails == any step in planned.steps {
-    estimate(@estimator, planned, step) > @schedule.limits.budget
+    not step.is_kept and estimate(@estimator, planned, step) > @schedule.limits.budget
   }
 
   claim if fails { identical(self, old self) }
@@ -142,7 +180,8 @@ pub fn Uploads.add(edit self, name: UploadName, original: Dimensions, stamp: Sta
       and upload.name == name
       and upload.plan == planned
       and upload.stamp == stamp
-      and not upload.is_made.has(true)
+      and upload.is_update == (kind is :update(_))
+      and every at, step in planned.steps { upload.has_copy(at) == step.is_kept }
   }
 
   claim every other: Int {
@@ -150,19 +189,21 @@ pub fn Uploads.add(edit self, name: UploadName, original: Dimensions, stamp: Sta
   }
 
   id = @next_id
-  plan = Plan.new(original, @sizes)
+  plan = Plan.new(original, @sizes, kind.reusable())
   budget = @schedule.limits.budget
   var jobs = List<Job>()
   for at, step in plan.steps {
+    if step.is_kept { continue }
     bytes = @estimator.bytes_for(plan, step)
     if bytes > budget { fail TooLarge { bytes, budget } }
     jobs.push(Job { upload: id, step: at, bytes: Int(bytes) })
   }
 
-  upload = Upload { id, name, plan, stamp, jobs, is_made: List.filled(jobs.size, false) }
+  is_made = plan.steps.map(step => step.is_kept)
+  upload = Upload { id, name, plan, stamp, is_update: kind is :update(_), jobs, is_made }
 
   // allow(slow-guard): It looks only at this upload's few jobs.
-  @schedule.join(id, upload.jobs_from(none))
+  @schedule.join(id, upload.first_jobs())
   @by_id[id] = upload
   @ids[name] = id
   @next_id += 1
@@ -221,7 +262,7 @@ pub fn Uploads.mark_made(edit self, job: Job) -> Bool {
     @schedule.offer(next)
   }
 
-  not upload.is_made.has(false)
+  upload.is_whole()
 }
 
 // Forgets an upload, and those of its jobs that haven't started.

@@ -49,3 +49,31 @@ test "a removed upload's jobs don't start, and its run isn't mistaken for a name
   uploads.finish(first)
   expect uploads.start().upload == 2 and uploads.id_of("a") == 2
 }
+
+// An update of a photo whose set has the copies at these steps of its plan.
+fn Uploads.update(edit self, steps: [Size]) {
+  copies = Plan.new(photo, @sizes).copies()
+  @add("a", photo, kind: :update(steps.map(at => copies[at])))
+}
+
+test "an update has jobs only for its missing copies, and only those have to fit the budget" {
+  var uploads = with_budget(20_200)
+  expect uploads.update([0]) fails TooLarge { bytes: 22_500, budget: 20_200 }
+  uploads.update([0, 1])
+  small = uploads.start()
+  expect small == Job { upload: 0, step: 2, bytes: 20_200 }
+  expect uploads.succeed(small) and uploads.start_next() is none
+}
+
+test "a kept copy isn't made again once a larger one has been" {
+  var uploads = with_budget(1_000_000)
+  uploads.update([1])
+  expect not uploads.succeed(uploads.start())
+  expect uploads.start().step == 2 and uploads.start_next() is none
+}
+
+test "an update that keeps every copy is whole at once, whatever the budget" {
+  var uploads = with_budget(0)
+  uploads.update([0, 1, 2])
+  expect uploads.start_next() is none and uploads.remove(0).is_whole()
+}

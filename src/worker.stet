@@ -81,8 +81,7 @@ fn Worker.refuse(edit self, line: Size, reason: Str) {
 fn Worker.add(edit self, new: NewUpload) {
   original = Dimensions { width: new.width, height: new.height }
   @uploads.add(new.upload, original, @folders.stamp(new.upload)) catch e {
-    reason = "a copy needs {e.bytes} bytes, and the budget is {e.budget}"
-    @answers.push(:failed(Failure { upload: new.upload, reason }))
+    @answers.push(:failed(Failure { upload: new.upload, reason: "{e}" }))
   }
 }
 
