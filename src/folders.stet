@@ -6,7 +6,9 @@ import file_details
 import io
 import json
 import system { components_of }
+import ./geometry { Dimensions }
 import ./messages { UploadName }
+import ./plans { MadeCopy }
 import ./records { Record, Stamp }
 import ./uploads { Upload }
 
@@ -57,10 +59,19 @@ pub MissingCopy is Shown {
   fn text(self) -> Text { "{@file} is missing or empty" }
 }
 
+pub data NoSet {}
+
+pub NoSet is Shown {
+  fn text(self) -> Text { "it has no set to update" }
+}
+
 // A copy keeps its original's extension, which tells most resizers what format to write.
+fn file_name_for(name: UploadName, size: Str) -> Text {
+  if name.cut_last('.') is (_, some(extension)) { "{size}.{extension}" } else { size }
+}
+
 pub fn file_name(upload: Upload, step: Size) -> Text {
-  size = upload.plan.steps[step].name
-  if upload.name.cut_last('.') is (_, some(extension)) { "{size}.{extension}" } else { size }
+  file_name_for(upload.name, upload.plan.steps[step].name)
 }
 
 // No copy's name begins with a dot.
@@ -130,6 +141,61 @@ pub spec fn Folders.are_files_of(
 
 pub fn Folders.prepare_drafts(self, upload: Upload) {
   io.make_folders(@drafts(upload.name, upload.id), durable: false)
+}
+
+// What an update finds in its set. The count is of all that's there but the record.
+pub data FoundSet { reusable: List<MadeCopy>, file_count: Size }
+
+pub fn Folders.inspect(self, name: UploadName, original: Dimensions, stamp: Stamp?) -> FoundSet {
+  @check_set(name)
+  files = io.list(@published(name)).filter(entry => entry.name != record_name)
+  nothing = FoundSet { reusable: [], file_count: files.size }
+  record = @read_record(name) else return nothing
+  if not record.is_of(original, stamp) { return nothing }
+
+  // Nobody can tell which copies a resizer's other files belong with.
+  has_others = files.any(file => not record.copies.any(made => is_file_of(file, name, made)))
+  if has_others { return nothing }
+
+  written = files.filter(file => file.stat.kind is :file and file.stat.size > 0)
+  reusable = record.copies.filter(made => written.any(file => is_file_of(file, name, made)))
+  FoundSet { reusable, file_count: files.size }
+}
+
+fn is_file_of(entry: io.Entry, name: UploadName, made: MadeCopy) -> Bool {
+  entry.name == on_disk(file_name_for(name, made.name))
+}
+
+fn Folders.check_set(self, name: UploadName) {
+  if file_details.metadata(@published(name), follow: false)?.kind != :folder { fail NoSet {} }
+}
+
+// A record that's missing, damaged or unreadable only means that every copy is made again.
+fn Folders.read_record(self, name: UploadName) -> Record? {
+  {
+    json.decode_saved<Record>(io.read(below(@published(name), record_name)))
+  } catch _ {
+    none
+  }
+}
+
+// Puts an update's kept copies among its drafts. Those that a run will read are copied, so that no
+// resizer is handed a file of the published set. A hard link does for the rest, if the disk has
+// them.
+pub fn Folders.draft_kept_copies(self, upload: Upload) {
+  @prepare_drafts(upload)
+  for at, step in upload.plan.steps {
+    if not step.is_kept { continue }
+    kept = below(@published(upload.name), on_disk(file_name(upload, at)))
+    draft = @draft(upload, at)
+    is_source = upload.plan.steps.any(other => other.source == at)
+    if is_source or not try_to_link(kept, draft) { io.copy_file(kept, draft, durable: false) }
+  }
+}
+
+fn try_to_link(from: Path, at: Path) -> Bool {
+  file_details.make_hard_link(from, at) catch _ { return false }
+  true
 }
 
 pub fn Folders.remove_drafts(self, name: UploadName, id: Int) {

@@ -11,14 +11,19 @@ fn open_site() -> Folders {
   Folders.open("in", "out")
 }
 
-fn upload_named(name: UploadName, id: Int = 0, stamp: Stamp? = none) -> Upload {
+fn upload_named(
+  name: UploadName,
+  id: Int = 0,
+  stamp: Stamp? = none,
+  kind: uploads.Kind = :add,
+) -> Upload {
   var all = uploads.Uploads.new(
     ["large=fit:8x8", "small=fit:4x4"].map(size => Preset.read(size) else panic("a bad size")),
     Estimator { overhead: 0, bytes_per_pixel: 1 },
     Limits { budget: 999, max_jobs: 1, max_overtakes: 0 },
   )
   for earlier in 0..id { all.add("{earlier}", Dimensions { width: 9, height: 9 }) }
-  all.add(name, Dimensions { width: 9, height: 9 }, stamp)
+  all.add(name, Dimensions { width: 9, height: 9 }, stamp, kind)
   all.remove(id)
 }
 
@@ -204,4 +209,118 @@ test "whatever is stuck in .work, the site shows what was last asked for" (
     expect visible_set() == "L{id} S{id}"
     if change is :put_pinned { pin("out/a.png") }
   }
+}
+
+// Publishes a set of a.png, whose original is there.
+fn site_with_set() -> Folders {
+  site = open_site()
+  io.save("in/a.png", "picture")
+  site.publish(draft(site, ["L", "S"]))
+  site
+}
+
+fn look_at_set(site: Folders, width: geometry.Side = 9) -> FoundSet {
+  site.inspect("a.png", Dimensions { width, height: 9 }, site.stamp("a.png"))
+}
+
+table Mishap             | still_good: Str {
+  nothing                | "large small"
+  copy_missing           | "small"
+  copy_empty             | "small"
+  copy_is_link           | "small"
+  copy_is_folder         | "small"
+  original_missing       | ""
+  original_longer        | ""
+  original_a_tick_older  | ""
+  original_same_to_stamp | "large small"
+  other_file             | ""
+  other_hidden_file      | ""
+  record_missing         | ""
+  record_damaged         | ""
+  record_is_pipe         | ""
+}
+
+fn bring_about(mishap: Mishap) {
+  large: Path = "out/a.png/large.png"
+  record: Path = "out/a.png/{record_name}"
+  match mishap {
+    :nothing => {}
+    :copy_missing => io.remove(large)
+    :copy_empty => io.save(large, "")
+    :copy_is_link => {
+      io.remove(large)
+      file_details.make_symlink("small.png", large)
+    }
+    :copy_is_folder => {
+      io.remove(large)
+      io.make_folders(large)
+    }
+    :original_missing => io.remove("in/a.png")
+    :original_longer => replace_original("pictures", 0)
+    :original_a_tick_older => replace_original("picture", -1)
+    :original_same_to_stamp => replace_original("another", 0)
+    :other_file => io.save("out/a.png/medium.png", "M")
+    :other_hidden_file => io.save("out/a.png/.large.png.cache", "")
+    :record_missing => io.remove(record)
+    :record_damaged => io.save(record, io.read(record)[..50])
+    :record_is_pipe => {
+      io.remove(record)
+      file_details.make_pipe(record, 0x1a4)
+    }
+  }
+}
+
+fn replace_original(picture: Str, nanos_later: Int) {
+  nanos = io.stat("in/a.png")?.modified.to_nanos() else panic("there's no original")
+  io.save("in/a.png", picture)
+  time = system.FileTime.from_nanos(nanos + nanos_later)
+  file_details.set_times("in/a.png", time, time)
+}
+
+test "a copy can be used again only if it's whole, and known to be of this original" {
+  mishap = each(Mishap.all)
+  site = site_with_set()
+  bring_about(mishap)
+  expect look_at_set(site).reusable.map(made => made.name).join(" ") == mishap.still_good
+}
+
+test "nothing can be used again for other dimensions, or if the original was never there" {
+  site = site_with_set()
+  expect look_at_set(site, width: 10).reusable.is_empty()
+  io.remove("in/a.png")
+  site.publish(draft(site, ["L", "S"]))
+  expect look_at_set(site).reusable.is_empty()
+}
+
+test "only a folder is a set" {
+  site = open_site()
+  expect look_at_set(site) fails NoSet {}
+  io.save("out/a.png", "a file")
+  expect look_at_set(site) fails NoSet {}
+}
+
+test "a record in the form that sets already have is still read" {
+  site = site_with_set()
+  time = system.FileTime.from_seconds(5, 7)
+  file_details.set_times("in/a.png", time, time)
+  io.remove("out/a.png/small.png")
+  axis = `{"span":{"start":0,"end":9},"pixels":8}`
+  record = `{"original":"9x9","stamp":{"length":7,"modified":"5000000007"},"copies":[`
+    + `{"name":"large","view":{"across":AXIS,"down":AXIS},"is_exact":true}]}`
+  io.save("out/a.png/{record_name}", record.replace("AXIS", axis))
+  expect look_at_set(site).reusable == upload_named("a.png").plan.copies()[..1]
+}
+
+test "kept copies are drafted even without hard links, and a run can't spoil the published one" {
+  Fs.supports_links = each(true, false)
+  site = site_with_set()
+  good = look_at_set(site).reusable
+  whole = upload_named("a.png", 1, kind: :update(good))
+  site.draft_kept_copies(whole)
+  expect [0, 1].map(step => io.read_text(site.draft(whole, step))) == ["L", "S"]
+
+  lacking_small = upload_named("a.png", 2, kind: :update(good[..1]))
+  site.draft_kept_copies(lacking_small)
+  io.open_to_write(site.draft(lacking_small, 0)).write_at(0, "scribble")
+  expect visible_set() == "L S" and not io.exists(site.draft(lacking_small, 1))
 }

@@ -15,3 +15,8 @@ pub data Record {
 }
 
 pub Record is Json { is_saved = true }
+
+// Whether the set's copies are of the original as it is now. With no stamp, nobody can tell.
+pub fn Record.is_of(self, original: Dimensions, stamp: Stamp?) -> Bool {
+  stamp is not none and @stamp == stamp and @original == original
+}
