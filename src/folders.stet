@@ -74,7 +74,8 @@ pub fn file_name(upload: Upload, step: Size) -> Text {
   file_name_for(upload.name, upload.plan.steps[step].name)
 }
 
-// No copy's name begins with a dot.
+// No set's name begins with a dot, and nor does any copy's.
+const work_name = ".work"
 const record_name = ".thumbnails.json"
 
 // The path begins with the folder's names, and only goes down from there. An invalid path counts,
@@ -99,7 +100,7 @@ fn below(folder: Path, name: Str) -> Path {
 // A path reads some private-use characters as single bytes, so a name from a request is escaped.
 fn on_disk(name: Str) -> Text { system.decode_file_name(name.bytes) }
 
-fn Folders.work(self) -> Path { below(@out, ".work") }
+fn Folders.work(self) -> Path { below(@out, work_name) }
 fn Folders.published(self, name: UploadName) -> Path { "{@out}/{on_disk(name)}" }
 pub fn Folders.original(self, name: UploadName) -> Path { "{@originals}/{on_disk(name)}" }
 
@@ -186,15 +187,23 @@ pub fn Folders.draft_kept_copies(self, upload: Upload) {
   @prepare_drafts(upload)
   for at, step in upload.plan.steps {
     if not step.is_kept { continue }
-    kept = below(@published(upload.name), on_disk(file_name(upload, at)))
-    draft = @draft(upload, at)
     is_source = upload.plan.steps.any(other => other.source == at)
-    if is_source or not try_to_link(kept, draft) { io.copy_file(kept, draft, durable: false) }
+    if is_source or not @try_to_link(upload, at) {
+      kept = below(@published(upload.name), on_disk(file_name(upload, at)))
+      io.copy_file(kept, @draft(upload, at), durable: false)
+    }
   }
 }
 
-fn try_to_link(from: Path, at: Path) -> Bool {
-  file_details.make_hard_link(from, at) catch _ { return false }
+// With make_hard_link's whole paths, check would ask for the right to edit --originals too.
+fn Folders.try_to_link(self, upload: Upload, step: Size) -> Bool {
+  name = on_disk(upload.name)
+  file = on_disk(file_name(upload, step))
+  draft = "{work_name}/{name}/{@drafts_name(upload.id)}/{file}"
+  file_details.make_hard_link_in(io.Folder.open_to_edit(@out), "{name}/{file}", draft) catch _ {
+    return false
+  }
+
   true
 }
 
@@ -256,6 +265,9 @@ pub fn Folders.publish(self, upload: Upload) {
   if not io.exists(target) { return io.rename(drafts, target) }
   if not io.swap(drafts, target) { @replace_without_swap(upload) }
 }
+
+// An earlier try may have moved a set into place, and been stopped before it synced that.
+pub fn Folders.sync_sets(self) { io.sync(@out) }
 
 fn Folders.save_record(self, upload: Upload) {
   // If the original has changed, the copies may be of either version, even once it's put back.

@@ -318,6 +318,7 @@ test "kept copies are drafted even without hard links, and a run can't spoil the
   whole = upload_named("a.png", 1, kind: :update(good))
   site.draft_kept_copies(whole)
   expect [0, 1].map(step => io.read_text(site.draft(whole, step))) == ["L", "S"]
+  expect io.is_same_file(site.draft(whole, 1), "out/a.png/small.png") == Fs.supports_links
 
   lacking_small = upload_named("a.png", 2, kind: :update(good[..1]))
   site.draft_kept_copies(lacking_small)

@@ -70,10 +70,11 @@ claim never uses Uploads.add except [Worker.handle_line]
 claim never uses Folders.unpublish except [Worker.delete]
 claim never uses Worker.delete except [Worker.handle_line]
 
-// So the claims on accept_copy cover every set that's published, and every announcement.
-claim never uses Folders.publish except [Worker.accept_copy]
+// So the claims on accept_copy and keep_copies cover every set that's published, and every
+// announcement.
+claim never uses Folders.publish except [Worker.accept_copy, Worker.keep_copies]
 claim never uses WholeSet.new except [Worker.announce]
-claim never uses Worker.announce except [Worker.accept_copy]
+claim never uses Worker.announce except [Worker.accept_copy, Worker.keep_copies]
 
 fn print_plan(plan: Plan, estimator: Estimator) {
   for step in plan.steps {

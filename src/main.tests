@@ -685,3 +685,99 @@ test "in any mix of adds and deletes, the sets on disk are those that the answer
     expect originals.all(name => read_file("in/{name}") == name)
   })
 }
+
+fn update(name: Str, width: Int = 400, height: Int = 200) -> Text {
+  add(name, width, height).replace(`"do":"add"`, `"do":"update"`)
+}
+
+// To a set that work_line made, this adds medium, which comes from large and needs 25,000 bytes.
+const wider_line = work_line + " --size medium=fit:100x100"
+const large_only_line = work_line.replace(" --size icon=crop:10x10", "")
+
+// Starts the scene with a set for each name, as work_line makes them.
+fn with_sets(names: [Str], scene: fn()) {
+  with_site(() => {
+    ran = run_command("{work_line} --memory 1M", input: names.map(name => add(name)).join(""))
+    expect ran.stdout.count(`"ready"`) == names.size
+    scene()
+  })
+}
+
+test "an update makes just the missing copy, from a kept one and within a small budget"
+    with scenarios {
+  with_sets(["a"], () => {
+    scenarios.write_file("out/a/large", "as it was")
+    stdout = `{"event":"ready","upload":"a","copies":[{"file":"large","width":200,"height":100},`
+      + `{"file":"medium","width":100,"height":50},{"file":"icon","width":10,"height":10}],`
+      + `"kept":["large","icon"]}`
+      + "\n"
+    expect run_command("{wider_line} --memory 25000", input: update("a"))
+      == CommandResult { stdout }
+    expect read_file("out/a/large") == "as it was"
+    expect read_file("out/a/medium") == "as it was > 200x100+0+0 100x50"
+    expect files_in_out() == "a/icon a/large a/medium" and Exec.calls.count(is_run) == 3
+  })
+}
+
+test "with nothing to make, nothing runs, and a set is replaced only to drop a copy"
+    with scenarios {
+  with_sets(["a"], () => {
+    // A set that was published again would lose this space.
+    marked = " " + (read_file("out/a/{record_file}") else panic("there's no record"))
+    scenarios.write_file("out/a/{record_file}", marked)
+    ran = run_command("{work_line} --memory 0", input: update("a"))
+    expect ran.stdout.ends_with(`"kept":["large","icon"]}` + "\n")
+    expect read_file("out/a/{record_file}") == marked
+
+    dropped = run_command("{large_only_line} --memory 0", input: update("a"))
+    expect dropped.stdout.ends_with(`"kept":["large"]}` + "\n")
+    expect files_in_out() == "a/large" and Exec.calls.count(is_run) == 2
+  })
+}
+
+test "an update makes every copy again if it can't trust the set, and the next one trusts it"
+    with scenarios {
+  (path, text) = each(("in/a", "new"), ("out/a/{record_file}", ""), ("out/a/large.cache", "left"))
+  with_sets(["a"], () => {
+    scenarios.write_file(path, text)
+    line = "{work_line} --memory 1M"
+    expect run_command(line, input: update("a")).stdout.contains(`"kept":[]`)
+    expect set_of("a") == read_file("in/a") and files_in_out() == "a/icon a/large"
+    expect run_command(line, input: update("a")).stdout.contains(`"kept":["large","icon"]`)
+  })
+}
+
+test "an update that fails leaves the earlier set, and none creates one" with scenarios {
+  (request, memory, reason) = each(
+    (update("b"), 100_000, "it has no set to update"),
+    (update("a"), 24_999, "a copy needs 25000 bytes, and the budget is 24999"),
+    (update("a"), 25_000, "medium: the resizer exited with 3"),
+  )
+  with_sets(["a"], () => {
+    scenarios.write_file("out/a/large", "broken")
+    ran = run_command("{wider_line} --memory {memory}", input: request)
+    expect events(ran.stdout).starts_with("failed") and ran.stdout.contains(reason)
+    expect files_in_out() == "a/icon a/large" and read_file("out/a/large") == "broken"
+  })
+}
+
+test "an update is refused while its name is in progress, and gives way to an add or a delete"
+    with scenarios {
+  (first, second, expected, files) = each(
+    (add("a"), update("a"), "refused, ready a", "a/icon a/large a/medium"),
+    (update("a"), update("a"), "refused, ready a", "a/icon a/large a/medium"),
+    (update("a"), add("a"), "ready a", "a/icon a/large a/medium"),
+    (update("a"), add("a", 4000, 2000), "failed a", "a/icon a/large"),
+    (update("a"), delete("a") + update("a"), "deleted a, failed a", ""),
+  )
+  delay = each(0s, 0.5s)
+  with_sets(["a"], () => {
+    process = start_command("{wider_line} --memory 1M")
+    process.type_text(first)
+    wait(delay)
+    process.type_text(second)
+    wait(1m)
+    expect events(process.stdout()) == expected and files_in_out() == files
+    expect process.stdout().contains("kept") == (first == second)
+  })
+}

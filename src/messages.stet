@@ -1,6 +1,6 @@
 // The requests that the site sends and the answers that it gets, each a line of JSON.
 import json { Json }
-import ./geometry { Side }
+import ./geometry { Dimensions, Side }
 
 // The name of an original's file, and of the folder that its copies go in.
 pub type UploadName = Text where is_upload_name(it), "must be a file name with no dot in front"
@@ -10,10 +10,12 @@ fn is_upload_name(name: Str) -> Bool {
   1 <= name.size <= 255 and not name.starts_with(".") and not name.has('/') and not name.has(0)
 }
 
-pub type Request = add(NewUpload) | delete(Named)
+pub type Request = add(NewUpload) | update(NewUpload) | delete(Named)
 
 pub data NewUpload { upload: UploadName, width: Side, height: Side }
 pub data Named { upload: UploadName }
+
+pub fn NewUpload.dimensions(self) -> Dimensions { Dimensions { width: @width, height: @height } }
 
 pub type Answer =
   | ready(WholeSet)
@@ -22,14 +24,23 @@ pub type Answer =
   | not_deleted(Failure)
   | refused(Refusal)  // The request changed nothing.
 
-pub type WholeSet { pub readonly upload: UploadName, pub readonly copies: List<CopyFile> }
+pub type WholeSet {
+  pub readonly upload: UploadName,
+  pub readonly copies: List<CopyFile>,
+  pub readonly kept: List<Text>?,  // Only an update's answer has this.
+}
+
 pub data CopyFile { file: Text, width: Side, height: Side }
 pub data Failure { upload: UploadName, reason: Text }
 pub data Refusal { line: Size, reason: Text }
 
 // This is the only way to make a `ready` answer, so that a claim can say who may.
-pub fn WholeSet.new(upload: UploadName, take copies: List<CopyFile>) -> WholeSet {
-  WholeSet { upload, copies }
+pub fn WholeSet.new(
+  upload: UploadName,
+  take copies: List<CopyFile>,
+  take kept: List<Text>?,
+) -> WholeSet {
+  WholeSet { upload, copies, kept }
 }
 
 WholeSet is Json

@@ -4,6 +4,17 @@ test "a request adds an upload or deletes one" {
   expect parse_request(`{"do":"delete","upload":"a"}`) == :delete(Named { upload: "a" })
 }
 
+test "an update's fields are checked as an add's are" {
+  expect parse_request(`{"do":"update","upload":"a","width":4,"height":3}`)
+    == :update(NewUpload { upload: "a", width: 4, height: 3 })
+  fields = each(
+    `"upload":"a","width":4`,
+    `"upload":"a","width":0,"height":3`,
+    `"upload":".work","width":4,"height":3`,
+  )
+  expect parse_request(`{"do":"update",` + fields + `}`) fails json.Error { .. }
+}
+
 test "a name can't reach another folder, or the worker's own files" {
   name = each("", "..", ".work", "a/b", "/etc", `a\u0000`, "a".repeat(256))
   expect parse_request(`{"do":"delete","upload":"` + name + `"}`) fails json.Error {

@@ -154,6 +154,10 @@ pub fn Uploads.id_of(self, name: Str) -> Int? {
   @ids.get(name)
 }
 
+pub fn Uploads.is_adding(self, name: Str) -> Bool {
+  @id_of(name) is some(id) and not @by_id[id].is_update
+}
+
 pub fn Uploads.get(self, id: Int) -> read Upload? { @by_id.get(id) }
 pub fn Uploads.running_jobs(self, id: Int) -> List<Job> { @schedule.running_jobs(id) }
 

@@ -2,7 +2,7 @@
 import children { Children }
 import exec
 import tasks
-import ./folders { Folders, log_leftovers }
+import ./folders { Folders, FoundSet, log_leftovers }
 import ./geometry { Dimensions }
 import ./memory { estimate }
 import ./messages { Answer, CopyFile, Failure, Named, NewUpload, Refusal, UploadName, WholeSet }
@@ -68,8 +68,9 @@ pub fn Worker.handle_line(edit self, number: Size, line: [u8]) {
   if line.trim().is_empty() { return }
   request = messages.parse_request(line) catch e { return @refuse(number, "{e}") }
   match request {
-    :add(new) if @uploads.id_of(new.upload) is none => @add(new)
-    :add(new) => @refuse(number, "{new.upload} is already in progress")
+    :add(new) if not @uploads.is_adding(new.upload) => @add(new)
+    :update(new) if @uploads.id_of(new.upload) is none => @begin_update(new)
+    :add(new) | :update(new) => @refuse(number, "{new.upload} is already in progress")
     :delete(named) => @delete(named.upload)
   }
 }
@@ -79,9 +80,48 @@ fn Worker.refuse(edit self, line: Size, reason: Str) {
 }
 
 fn Worker.add(edit self, new: NewUpload) {
-  original = Dimensions { width: new.width, height: new.height }
-  @uploads.add(new.upload, original, @folders.stamp(new.upload)) catch e {
-    @answers.push(:failed(Failure { upload: new.upload, reason: "{e}" }))
+  @withdraw(new.upload)
+  @uploads.add(new.upload, new.dimensions(), @folders.stamp(new.upload)) catch e {
+    @report_failure(new.upload, "{e}")
+  }
+}
+
+fn Worker.begin_update(edit self, new: NewUpload) {
+  name = new.upload
+  stamp = @folders.stamp(name)
+  found = @folders.inspect(name, new.dimensions(), stamp) catch e {
+    return @report_failure(name, "{e}")
+  }
+
+  @uploads.add(name, new.dimensions(), stamp, :update(found.reusable)) catch e {
+    return @report_failure(name, "{e}")
+  }
+
+  id = @uploads.id_of(name) else panic("it has just been added")
+  @keep_copies(@uploads.by_id[id], found) catch e { @give_up(id, "{e}") }
+  @tidy(id)
+}
+
+// An update that has nothing to make ends here.
+fn Worker.keep_copies(edit self, upload: Upload, found: FoundSet) {
+  if upload.is_whole() and found.file_count == upload.plan.steps.size {
+    @folders.sync_sets()
+    return @announce(upload)
+  }
+
+  @drafted[upload.id] = upload.name
+  @folders.draft_kept_copies(upload)
+  if upload.is_whole() {
+    @folders.publish(upload)
+    @announce(upload)
+  }
+}
+
+// Cancels whatever is in progress under this name, which gets no answer.
+fn Worker.withdraw(edit self, name: UploadName) {
+  if @uploads.id_of(name) is some(id) {
+    _ = @cancel(id)
+    @tidy(id)
   }
 }
 
@@ -112,11 +152,7 @@ fn Worker.delete(edit self, name: UploadName) {
     }
   }
 
-  if @uploads.id_of(name) is some(id) {
-    _ = @cancel(id)
-    @tidy(id)
-  }
-
+  @withdraw(name)
   @folders.unpublish(name, spared: @uploads.schedule.running.map(job => job.upload)) catch e {
     return @answers.push(:not_deleted(Failure { upload: name, reason: "{e}" }))
   }
@@ -256,23 +292,28 @@ fn Worker.accept_copy(edit self, upload: Upload, job: Job) {
   if is_whole {
     @folders.publish(upload)
     @announce(upload)
-    _ = @uploads.remove(upload.id)
   }
 }
 
+// Answers `ready`, which ends the upload.
 fn Worker.announce(edit self, upload: Upload) {
   // The answer names the upload, and has a copy for each step of its plan.
   claim @answers.last() is some(:ready(set))
     and set.upload == upload.name
     and set.copies.size == upload.plan.steps.size
 
-  var copies = List<CopyFile>()
+  var copies = List<CopyFile>(), kept = List<Text>()
   for at, step in upload.plan.steps {
     Dimensions { width, height } = step.view.dimensions()
-    copies.push(CopyFile { file: folders.file_name(upload, at), width, height })
+    file = folders.file_name(upload, at)
+    if step.is_kept { kept.push(file) }
+    copies.push(CopyFile { file, width, height })
   }
 
-  @answers.push(:ready(WholeSet.new(upload.name, copies)))
+  @answers.push(
+    :ready(WholeSet.new(upload.name, copies, if upload.is_update { kept } else { none }))
+  )
+  _ = @uploads.remove(upload.id)
 }
 
 fn Worker.give_up(edit self, id: Int, reason: Str) {
@@ -281,7 +322,11 @@ fn Worker.give_up(edit self, id: Int, reason: Str) {
   }
 
   upload = @cancel(id)
-  @answers.push(:failed(Failure { upload: upload.name, reason }))
+  @report_failure(upload.name, reason)
+}
+
+fn Worker.report_failure(edit self, name: UploadName, reason: Str) {
+  @answers.push(:failed(Failure { upload: name, reason }))
 }
 
 // Drops an upload's waiting jobs, and begins to stop its runs.
