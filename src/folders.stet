@@ -65,6 +65,12 @@ pub NoSet is Shown {
   fn text(self) -> Text { "it has no set to update" }
 }
 
+pub data OriginalChanged {}
+
+pub OriginalChanged is Shown {
+  fn text(self) -> Text { "its original changed during the update" }
+}
+
 // A copy keeps its original's extension, which tells most resizers what format to write.
 fn file_name_for(name: UploadName, size: Str) -> Text {
   if name.cut_last('.') is (_, some(extension)) { "{size}.{extension}" } else { size }
@@ -109,6 +115,12 @@ pub fn Folders.original(self, name: UploadName) -> Path { "{@originals}/{on_disk
 pub fn Folders.stamp(self, name: UploadName) -> Stamp? {
   found = try (io.stat(@original(name)) catch _ { none })
   Stamp { length: found.size, modified: found.modified }
+}
+
+// An update can't go on once its original has changed, since its kept copies are of the earlier
+// one.
+pub fn Folders.check_original(self, upload: Upload) {
+  if upload.is_update and @stamp(upload.name) != upload.stamp { fail OriginalChanged {} }
 }
 
 // All of a name's copies that aren't published are in here, so that a delete can find them.
@@ -262,6 +274,10 @@ pub fn Folders.publish(self, upload: Upload) {
   target = @published(upload.name)
   @save_record(upload)
   io.sync_tree(drafts)
+
+  // These come last, since a sync can take long.
+  @check_original(upload)
+  if upload.is_update { @check_set(upload.name) }
   if not io.exists(target) { return io.rename(drafts, target) }
   if not io.swap(drafts, target) { @replace_without_swap(upload) }
 }

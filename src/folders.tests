@@ -325,3 +325,14 @@ test "kept copies are drafted even without hard links, and a run can't spoil the
   io.open_to_write(site.draft(lacking_small, 0)).write_at(0, "scribble")
   expect visible_set() == "L S" and not io.exists(site.draft(lacking_small, 1))
 }
+
+test "an update isn't published if its original has changed, or its set has gone" {
+  site = site_with_set()
+  update = upload_named("a.png", 1, site.stamp("a.png"), :update(look_at_set(site).reusable))
+  site.draft_kept_copies(update)
+  io.remove_tree("out/a.png")
+  expect site.publish(update) fails NoSet {}
+  bring_about(each(:original_missing, :original_longer, :original_a_tick_older))
+  expect site.publish(update) fails OriginalChanged {}
+  expect visible_set() == "no set"
+}

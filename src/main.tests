@@ -781,3 +781,34 @@ test "an update is refused while its name is in progress, and gives way to an ad
     expect process.stdout().contains("kept") == (first == second)
   })
 }
+
+test "an update fails if its original changes, and starts no run after that" with scenarios {
+  // The update waits for two runs that fail, and from 2s on has two runs of its own.
+  (delay, runs) = each((0.5s, 0), (2.5s, 1), (3.5s, 2))
+  with_sets(["a"], () => {
+    expect events(run_command("{large_only_line} --memory 1M", input: update("a")).stdout)
+      == "ready a"
+    process = start_command("{wider_line} --memory 1M --jobs 1")
+    process.type_text(add("blank") + add("broken") + update("a"))
+    wait(delay)
+    scenarios.write_file("in/a", "new")
+    wait(1m)
+    expect process.stdout()
+      .ends_with(`"upload":"a","reason":"its original changed during the update"}` + "\n")
+    expect Exec.calls.count(is_run) == 4 + runs and files_in_out() == "a/large"
+  })
+}
+
+test "an add whose original changes is announced, but no update keeps its copies" with scenarios {
+  with_site(() => {
+    process = start_command("{work_line} --memory 1M")
+    process.type_text(add("a"))
+    wait(0.5s)
+    scenarios.write_file("in/a", "new")
+    wait(2s)
+    expect set_of("a") == "a"
+    process.type_text(update("a"))
+    wait(3s)
+    expect events(process.stdout()) == "ready a, ready a" and set_of("a") == "new"
+  })
+}

@@ -226,6 +226,7 @@ fn Worker.start_run(edit self, job: Job) {
   step = upload.plan.steps[job.step]
   source = step.source.map(at => @folders.draft(upload, at)) else @folders.original(upload.name)
   @drafted[upload.id] = upload.name
+  @folders.check_original(upload)
   @folders.prepare_drafts(upload)
   started = @resizer.start(source, @folders.draft(upload, job.step), step)
   if not @runs.add(job, started, @resizer.timeout, resizer.stop_options()) {
@@ -287,6 +288,7 @@ fn Worker.accept_copy(edit self, upload: Upload, job: Job) {
     }
   }
 
+  @folders.check_original(upload)
   @folders.check_draft(upload, job.step)
   is_whole = @uploads.mark_made(job)
   if is_whole {
