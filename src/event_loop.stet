@@ -42,7 +42,12 @@ fn handle_events(edit work: Worker, print: fn(take Text)) {
 
   var lines = streams.LineReader.new(system.no_limit), has_input_ended = false
   while not (has_input_ended and work.is_idle()) {
-    (_, input) = tasks.race(() => work.wait_for_run(), () => next_input(has_input_ended))
+    patience = if work.can_begin_update() { 0s } else { forever }
+    (_, _, input) = tasks.race(
+      () => work.wait_for_run(),
+      () => tasks.sleep(patience),
+      () => next_input(has_input_ended),
+    )
     var chunk = List<u8>()
     match take input {
       :bytes(bytes) => chunk = bytes
@@ -54,9 +59,11 @@ fn handle_events(edit work: Worker, print: fn(take Text)) {
     // Requests come first, so that a delete wins over a last run that ended in the same round.
     while lines.next_from_buffer(edit chunk, has_input_ended) {
       work.handle_line(lines.number, lines.line())
+      work.begin_updates()
     }
 
     work.handle_ended_runs()
+    work.begin_updates()
     work.start_runs()
 
     // A cancel makes file calls fail, and the uploads mustn't be blamed for that.

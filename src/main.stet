@@ -5,6 +5,7 @@ import sockets
 import ./event_loop
 import ./folders { Folders }
 import ./geometry { Dimensions }
+import ./held { Held }
 import ./memory { Amount, BytesPerPixel, Estimator }
 import ./messages { WholeSet }
 import ./plans { Plan }
@@ -12,7 +13,7 @@ import ./presets { Preset }
 import ./resizer { Resizer }
 import ./schedule { JobCount, Limits, Schedule }
 import ./uploads { Uploads }
-import ./worker { Worker }
+import ./worker { UpdateCount, Worker }
 
 // Makes several sizes and crops of each uploaded picture, within a memory budget.
 data Options {
@@ -27,13 +28,14 @@ type Action =
   | work(Work)                // make copies as standard input asks, until it ends
 
 data Work {
-  originals: cli.File,    // where the uploads are
-  out: cli.File,          // where the copies go, which nothing else may write to
-  resizer: cli.Setting,   // is run as PROGRAM SOURCE TARGET WxH+X+Y WxH
-  memory: Amount,         // the budget for all running jobs, such as 2G
-  jobs: JobCount = 4,     // how many jobs may run at once
-  overtakes: Size = 20,   // how many jobs of later uploads may start ahead of a waiting one
-  timeout: Timeout = 1m,  // how long a run may take before it's killed
+  originals: cli.File,       // where the uploads are
+  out: cli.File,             // where the copies go, which nothing else may write to
+  resizer: cli.Setting,      // is run as PROGRAM SOURCE TARGET WxH+X+Y WxH
+  memory: Amount,            // the budget for all running jobs, such as 2G
+  jobs: JobCount = 4,        // how many jobs may run at once
+  overtakes: Size = 20,      // how many jobs of later uploads may start ahead of a waiting one
+  updates: UpdateCount = 4,  // how many updates may be under way at once
+  timeout: Timeout = 1m,     // how long a run may take before it's killed
 }
 
 type Timeout = Duration where it > 0s, "must be more than 0s"
@@ -64,7 +66,8 @@ claim never uses Schedule.finish except [Worker.start_next_run, Worker.handle_en
 claim never uses Uploads.mark_made except [Worker.handle_ended_runs]
 
 // So nothing but a request can bring a deleted upload back.
-claim never uses Uploads.add except [Worker.handle_line]
+claim never uses Uploads.add except [Worker.handle_line, Worker.begin_updates]
+claim never uses Held.push except [Worker.handle_line]
 
 // So only a request to delete a set unpublishes it.
 claim never uses Folders.unpublish except [Worker.delete]
@@ -91,7 +94,7 @@ fn run_worker(work: Work, sizes: [Preset], estimator: Estimator) {
   layout = Folders.open(work.originals.path(), "{work.out.setting()}/")
   limits = Limits { budget: work.memory.bytes, max_jobs: work.jobs, max_overtakes: work.overtakes }
   command = Resizer { program: work.resizer, timeout: work.timeout }
-  var state = Worker.new(Uploads.new(sizes, estimator, limits), layout, command)
+  var state = Worker.new(Uploads.new(sizes, estimator, limits), layout, command, work.updates)
 
   // A signal cancels the loop, which then needs long enough to stop its runs.
   (_, received) = sockets.until_signal([:int, :term, :hup], resizer.grace + 3s, () => {

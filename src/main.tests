@@ -33,6 +33,7 @@ test "a bad command line is refused, with the reason" with scenarios {
     ("plan 8x8", "--size: is needed at least once"),
     ("plan 8x8 --size a=fit:1x1 --size a=crop:2x2", "--size: has the same name twice"),
     ("plan 8x8 --size a=1x1", "must be like large=fit:1600x1200"),
+    ("{work_line} --memory 1M --updates 0", "--updates"),
     ("plan 0x8 --size a=fit:1x1", "must be WIDTHxHEIGHT"),
     ("plan 8x8 --size a=fit:1x1 --overhead lots", "must be a number of bytes"),
   )
@@ -810,5 +811,56 @@ test "an add whose original changes is announced, but no update keeps its copies
     process.type_text(update("a"))
     wait(3s)
     expect events(process.stdout()) == "ready a, ready a" and set_of("a") == "new"
+  })
+}
+
+test "updates beyond the limit are held in order, and an add goes ahead of those" with scenarios {
+  (limit, order) = each(
+    (1, "ready c, ready giant, ready a, ready d, ready b"),
+    (2, "ready c, ready a, ready giant, ready d, ready b"),
+    (4, "ready c, ready a, ready d, ready b, ready giant"),
+  )
+  with_sets(["a", "b", "c", "d"], () => {
+    input = ["c", "a", "d", "b"].map(name => update(name)).join("") + add("giant")
+    ran = run_command("{wider_line} --memory 1M --jobs 1 --updates {limit}", input: input)
+    expect ran.exit_code == 0 and events(ran.stdout) == order
+  })
+}
+
+test "a held update is in progress, and once it's canceled it never begins" with scenarios {
+  (request, expected) = each(
+    (update("b"), "refused, ready a, ready b, ready c"),
+    (add("b"), "ready a, ready b, ready c"),
+    (delete("b"), "deleted b, ready a, ready c"),
+    (delete("b") + update("b"), "deleted b, ready a, ready c, failed b"),
+    (delete("a"), "deleted a, ready b, ready c"),
+  )
+  with_sets(["a", "b", "c"], () => {
+    input = update("a") + update("b") + update("c") + request
+    ran = run_command("{wider_line} --memory 1M --jobs 1 --updates 1", input: input)
+    expect events(ran.stdout) == expected
+  })
+}
+
+test "a held update looks at its original only when it begins" with scenarios {
+  with_sets(["a", "b"], () => {
+    process = start_command("{wider_line} --memory 1M --updates 1")
+    process.type_text(update("a") + update("b"))
+    wait(0.5s)
+    scenarios.write_file("in/b", "new")
+    wait(4s)
+    expect events(process.stdout()) == "ready a, ready b"
+    expect read_file("out/b/large") == "new > 400x200+0+0 200x100"
+  })
+}
+
+test "an update that fails as its run is to start makes room for the next" with scenarios {
+  with_sets(["a", "b"], () => {
+    process = start_command("{wider_line} --memory 1M --jobs 1 --updates 1")
+    process.type_text(add("blank") + update("a") + update("b"))
+    wait(0.5s)
+    scenarios.write_file("in/a", "new")
+    wait(2s)
+    expect events(process.stdout()) == "failed blank, failed a, ready b"
   })
 }

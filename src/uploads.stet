@@ -83,12 +83,16 @@ pub type Uploads {
   pub readonly schedule: Schedule,
   pub readonly by_id: Map<Int, Upload> = Map(),
   ids: Map<Text, Int> = Map(),
+  pub readonly updates: Set<Int> = Set(),
   next_id: Int = 0,
 }
   claim every id, upload in @by_id {
     upload.id == id and id < @next_id and @ids.get(upload.name) == id
   }
   claim every name, id in @ids { @by_id.get(id) is some(upload) and upload.name == name }
+  claim every id: Int {
+    @updates.has(id) == (@by_id.get(id) is some(upload) and upload.is_update)
+  }
   claim @schedule.is_all_before(@next_id)
   // A job's bytes are the estimate for its step.
   claim every _, upload in @by_id { upload.is_estimated_by(@estimator) }
@@ -155,7 +159,7 @@ pub fn Uploads.id_of(self, name: Str) -> Int? {
 }
 
 pub fn Uploads.is_adding(self, name: Str) -> Bool {
-  @id_of(name) is some(id) and not @by_id[id].is_update
+  @id_of(name) is some(id) and not @updates.has(id)
 }
 
 pub fn Uploads.get(self, id: Int) -> read Upload? { @by_id.get(id) }
@@ -208,6 +212,7 @@ pub fn Uploads.add(
 
   // allow(slow-guard): It looks only at this upload's few jobs.
   @schedule.join(id, upload.first_jobs())
+  if upload.is_update { @updates.add(id) }
   @by_id[id] = upload
   @ids[name] = id
   @next_id += 1
@@ -280,6 +285,7 @@ pub fn Uploads.remove(edit self, id: Int) -> Upload {
 
   upload = @by_id.swap_remove(id) else panic("the upload isn't in progress")
   @ids.swap_remove(upload.name)
+  @updates.swap_remove(id)
   @schedule.leave(id)
   upload
 }

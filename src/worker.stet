@@ -4,14 +4,19 @@ import exec
 import tasks
 import ./folders { Folders, FoundSet, log_leftovers }
 import ./geometry { Dimensions }
+import ./held { Held }
 import ./memory { estimate }
 import ./messages { Answer, CopyFile, Failure, Named, NewUpload, Refusal, UploadName, WholeSet }
 import ./resizer { Resizer }
 import ./schedule { Job, Schedule }
 import ./uploads { Upload, Uploads }
 
+pub type UpdateCount = Int where it >= 1
+
 pub type Worker {
   pub readonly uploads: Uploads,
+  held: Held = Held.new(),
+  max_updates: UpdateCount,
   folders: Folders,
   resizer: Resizer,
   runs: Children<Job>,
@@ -24,11 +29,22 @@ pub type Worker {
       and @uploads.estimator == old @uploads.estimator
   }
 
-pub fn Worker.new(take queue: Uploads, take layout: Folders, command: Resizer) -> Worker {
-  Worker { uploads: queue, folders: layout, resizer: command, runs: Children<Job>.new(0) }
+pub fn Worker.new(
+  take queue: Uploads,
+  take layout: Folders,
+  command: Resizer,
+  max_updates: UpdateCount,
+) -> Worker {
+  Worker {
+    uploads: queue,
+    max_updates,
+    folders: layout,
+    resizer: command,
+    runs: Children<Job>.new(0),
+  }
 }
 
-pub fn Worker.is_idle(self) -> Bool { @runs.is_empty() }
+pub fn Worker.is_idle(self) -> Bool { @runs.is_empty() and @held.is_empty() }
 pub fn Worker.wait_for_run(edit self) { @runs.wait() }
 pub fn Worker.take_answers(edit self) -> List<Answer> { replace(edit @answers, []) }
 
@@ -69,10 +85,14 @@ pub fn Worker.handle_line(edit self, number: Size, line: [u8]) {
   request = messages.parse_request(line) catch e { return @refuse(number, "{e}") }
   match request {
     :add(new) if not @uploads.is_adding(new.upload) => @add(new)
-    :update(new) if @uploads.id_of(new.upload) is none => @begin_update(new)
+    :update(new) if not @is_in_progress(new.upload) => @held.push(new)
     :add(new) | :update(new) => @refuse(number, "{new.upload} is already in progress")
     :delete(named) => @delete(named.upload)
   }
+}
+
+fn Worker.is_in_progress(self, name: UploadName) -> Bool {
+  @uploads.id_of(name) is not none or @held.has(name)
 }
 
 fn Worker.refuse(edit self, line: Size, reason: Str) {
@@ -83,6 +103,17 @@ fn Worker.add(edit self, new: NewUpload) {
   @withdraw(new.upload)
   @uploads.add(new.upload, new.dimensions(), @folders.stamp(new.upload)) catch e {
     @report_failure(new.upload, "{e}")
+  }
+}
+
+pub fn Worker.can_begin_update(self) -> Bool {
+  not @held.is_empty() and @uploads.updates.size < @max_updates
+}
+
+pub fn Worker.begin_updates(edit self) {
+  // After a signal no set can be read, and each try would give up another update.
+  while @can_begin_update() and not tasks.is_canceled() {
+    @begin_update(@held.pop() else panic("an update is held"))
   }
 }
 
@@ -119,6 +150,7 @@ fn Worker.keep_copies(edit self, upload: Upload, found: FoundSet) {
 
 // Cancels whatever is in progress under this name, which gets no answer.
 fn Worker.withdraw(edit self, name: UploadName) {
+  @held.cancel(name)
   if @uploads.id_of(name) is some(id) {
     _ = @cancel(id)
     @tidy(id)
