@@ -41,8 +41,9 @@ fn handle_events(edit work: Worker, print: fn(take Text)) {
   proved require work.uploads.has_lost_no_job()
 
   var lines = streams.LineReader.new(system.no_limit), has_input_ended = false
+  var last_pause = Clock.monotonic()
   while not (has_input_ended and work.is_idle()) {
-    patience = if work.can_begin_update() { 0s } else { forever }
+    patience = if work.can_begin_update() { short_wait(edit last_pause) } else { forever }
     (_, _, input) = tasks.race(
       () => work.wait_for_run(),
       () => tasks.sleep(patience),
@@ -55,6 +56,8 @@ fn handle_events(edit work: Worker, print: fn(take Text)) {
       :nothing => {}
       :failed(e) => fail e
     }
+
+    work.begin_round()
 
     // Requests come first, so that a delete wins over a last run that ended in the same round.
     while lines.next_from_buffer(edit chunk, has_input_ended) {
@@ -70,6 +73,15 @@ fn handle_events(edit work: Worker, print: fn(take Text)) {
     if tasks.is_canceled() { return }
     for answer in work.take_answers() { print(answer.line()) }
   }
+}
+
+// A held update needn't wait for any event. But a wait for the runs that's canceled at once may not
+// get to their timeouts, so now and then it's given a moment.
+fn short_wait(edit last_pause: MonotonicTime) -> Duration {
+  now = Clock.monotonic()
+  if now - last_pause < 50ms { return 0s }
+  last_pause = now
+  1ms
 }
 
 type Input = bytes(List<u8>) | ended | nothing | failed(io.Error)

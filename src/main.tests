@@ -864,3 +864,22 @@ test "an update that fails as its run is to start makes room for the next" with 
     expect events(process.stdout()) == "failed blank, failed a, ready b"
   })
 }
+
+test "updates that need no run don't keep an add or a timeout waiting" with scenarios {
+  names = List.filled_by(40, number => "set{number}")
+  with_site(() => {
+    for name in names { scenarios.write_file("in/{name}", name) }
+    _ = run_command("{work_line} --memory 1M", input: names.map(name => add(name)).join(""))
+    process = start_command("{large_only_line} --memory 1M --timeout 5s")
+    scenarios.set_disk_fault(:slow(100ms))
+    process.type_text(names.map(name => update(name)).join("") + add("a") + add("stuck"))
+    process.close_input()
+    expect process.wait_for_exit(1h) == 0
+    answers = events(process.stdout()).split_text(", ").list()
+    expect answers.filter(answer => answer.contains("set")).join("")
+      == names.map(name => "ready {name}").join("")
+    expect answers.has("ready a")
+      and answers.has("failed stuck")
+      and answers.last() == "ready set39"
+  })
+}

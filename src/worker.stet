@@ -13,10 +13,15 @@ import ./uploads { Upload, Uploads }
 
 pub type UpdateCount = Int where it >= 1
 
+// An update that needs no run makes room at once, so the limit alone would let thousands begin in a
+// row, while requests and runs went unattended. This many may end so in one round of events.
+const quick_update_burst = 16
+
 pub type Worker {
   pub readonly uploads: Uploads,
   held: Held = Held.new(),
   max_updates: UpdateCount,
+  quick_updates_left: Size = quick_update_burst,
   folders: Folders,
   resizer: Resizer,
   runs: Children<Job>,
@@ -112,9 +117,17 @@ pub fn Worker.can_begin_update(self) -> Bool {
 
 pub fn Worker.begin_updates(edit self) {
   // After a signal no set can be read, and each try would give up another update.
-  while @can_begin_update() and not tasks.is_canceled() {
-    @begin_update(@held.pop() else panic("an update is held"))
+  while @can_begin_update() and @quick_updates_left > 0 and not tasks.is_canceled() {
+    request = @held.pop() else panic("an update is held")
+    @begin_update(request)
+    if @uploads.id_of(request.upload) is none { @quick_updates_left -= 1 }
   }
+}
+
+// Rounds are kept shortest while updates are held, since an add may be far behind them in the
+// input.
+pub fn Worker.begin_round(edit self) {
+  @quick_updates_left = if @held.is_empty() { quick_update_burst } else { 1 }
 }
 
 fn Worker.begin_update(edit self, new: NewUpload) {
