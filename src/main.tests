@@ -883,3 +883,107 @@ test "updates that need no run don't keep an add or a timeout waiting" with scen
       and answers.last() == "ready set39"
   })
 }
+
+// The exact answer for NAME.jpg, from the likes of "large:1600x1200 icon:64x64" and "large".
+fn ready(name: Str, copies: Str, kept: Str? = none) -> Text {
+  listed = copies.words().map(word => {
+    (size, some(dimensions)) = word.cut(':') else panic("a copy has no dimensions")
+    "\{\"file\":\"{size}.jpg\",\"width\":{dimensions.replace("x", `,"height":`)}}"
+  })
+
+  tail =
+    kept.map(sizes => `,"kept":` + json.encode(sizes.words().map(size => "{size}.jpg"))) else ""
+  "\{\"event\":\"ready\",\"upload\":\"{name}.jpg\",\"copies\":[{listed.join(",")}]{tail}}\n"
+}
+
+fn failed(name: Str, reason: Str) -> Text {
+  "\{\"event\":\"failed\",\"upload\":\"{name}.jpg\",\"reason\":\"{reason}\"}\n"
+}
+
+fn expect_answers(options: Str, sizes: Str, requests: [Text], answers: [Text]) {
+  size_options = sizes.words().map(size => "--size {size}").join(" ")
+  line = "work --originals in --out out --resizer resize --jobs 1 {options} {size_options}"
+  expect run_command(line, input: requests.join("")) == CommandResult { stdout: answers.join("") }
+}
+
+test "one site's sets follow its sizes through eight workers" with scenarios {
+  a = update("a.jpg", 4000, 3000)
+  b = update("b.jpg", 3000, 4000)
+  fits = "large=fit:1600x1600 medium=fit:800x800 small=fit:400x400"
+  a_fits = "large:1600x1200 medium:800x600 small:400x300"
+  a_with_banner = "large:1600x1200 medium:800x600 banner:1200x300 small:400x300"
+  c_fits = "large:300x200 medium:300x200 small:300x200"
+  with_site(() => {
+    for name in ["a", "b", "c"] { scenarios.write_file("in/{name}.jpg", name) }
+    expect_answers(
+      "--memory 1G",
+      "large=fit:1600x1600 small=fit:400x400 square=crop:200x200",
+      [add("a.jpg", 4000, 3000), add("b.jpg", 3000, 4000)],
+      [
+        ready("a", "large:1600x1200 small:400x300 square:200x200"),
+        ready("b", "large:1200x1600 small:300x400 square:200x200"),
+      ],
+    )
+    expect_answers(
+      "--memory 1G --updates 1",
+      fits,
+      [a, b, add("c.jpg", 300, 200)],
+      [
+        ready("a", a_fits, "large small"),
+        ready("c", c_fits),
+        ready("b", "large:1200x1600 medium:600x800 small:300x400", "large small"),
+      ],
+    )
+
+    runs = Exec.calls.count(is_run)
+    expect_answers(
+      "--memory 1G --updates 1",
+      fits,
+      [a, update("none.jpg", 640, 480)],
+      [ready("a", a_fits, "large medium small"), failed("none", "it has no set to update")],
+    )
+    expect Exec.calls.count(is_run) == runs
+
+    expect_answers(
+      "--memory 32M --updates 1",
+      "large=fit:2000x2000 medium=fit:800x800 small=fit:400x400 icon=crop:64x64",
+      [a, update("c.jpg", 300, 200)],
+      [
+        failed("a", "a copy needs 76777216 bytes, and the budget is 33554432"),
+        ready("c", "{c_fits} icon:64x64", "large medium small"),
+      ],
+    )
+    expect_answers(
+      "--memory 32M",
+      "{fits} banner=crop:1200x300",
+      [a],
+      [ready("a", a_with_banner, "large medium small")],
+    )
+
+    scenarios.write_file("in/a.jpg", "another picture")
+    expect_answers(
+      "--memory 1G --updates 1",
+      "{fits} banner=crop:1200x300",
+      [a, update("c.jpg", 200, 300)],
+      [
+        ready("a", a_with_banner, ""),
+        ready("c", "large:200x300 medium:200x300 small:200x300 banner:200x50", ""),
+      ],
+    )
+
+    two = "large=fit:1600x1600 icon=crop:64x64"
+    refusal = `{"event":"refused","line":2,"reason":"a.jpg is already in progress"}` + "\n"
+    expect_answers(
+      "--memory 1G",
+      two,
+      [a, a, add("a.jpg", 4000, 3000)],
+      [refusal, ready("a", "large:1600x1200 icon:64x64")],
+    )
+    expect_answers(
+      "--memory 1G",
+      two,
+      [b, delete("b.jpg"), b],
+      [`{"event":"deleted","upload":"b.jpg"}` + "\n", failed("b", "it has no set to update")],
+    )
+  })
+}

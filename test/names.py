@@ -6,7 +6,7 @@ import subprocess
 from pathlib import Path
 
 # In Stet's paths, U+10FE80 to U+10FEFF stand for single bytes. Two of those would spell an é.
-names = ["é", "\U0010fec3\U0010fea9", "a.\U0010fec3\U0010fea9", "b.\U0010fe80"]
+names = ["é", "\U0010fec3\U0010fea9", "a.\U0010fec3\U0010fea9", "b.\U0010fe80", "c." + "x" * 253]
 
 os.mkdir("in")
 for name in names:
@@ -28,6 +28,13 @@ answers = ask(do="add", width=10, height=10)
 for name in names:
     [copy] = answers[name]["copies"]
     assert Path("out", name, copy["file"]).read_bytes() == name.encode(), answers[name]
+
+# Each update keeps its copy, and makes one more from it.
+command += ["--size=b=fit:5x5"]
+for name, answer in ask(do="update", width=10, height=10).items():
+    assert answer["kept"] == [answers[name]["copies"][0]["file"]], answer
+    for copy in answer["copies"]:
+        assert Path("out", name, copy["file"]).read_bytes() == name.encode(), answer
 
 assert ask(do="delete") == {name: {"event": "deleted", "upload": name} for name in names}
 assert os.listdir("out") == []

@@ -44,10 +44,25 @@ for _ in range(2):
     assert announced == {name: copy[:2] for name, copy in expected.items()}, output
     assert sorted(os.listdir("out")) == sorted(uploads)
 
-for name, (width, height, left, top, right, bottom) in expected.items():
-    header, pixels = Path("out", name).read_bytes().split(b"\n", 1)
-    assert header == b"P6 %d %d 255" % (width, height), name
-    for at in range(width * height):
-        column = (pixels[3 * at] - left) * width // (right - left)
-        row = (pixels[3 * at + 1] - top) * height // (bottom - top)
-        assert (row, column) == divmod(at, width), (name, at)
+
+def check_pixels():
+    for name, (width, height, left, top, right, bottom) in expected.items():
+        header, pixels = Path("out", name).read_bytes().split(b"\n", 1)
+        assert header == b"P6 %d %d 255" % (width, height), name
+        for at in range(width * height):
+            column = (pixels[3 * at] - left) * width // (right - left)
+            row = (pixels[3 * at + 1] - top) * height // (bottom - top)
+            assert (row, column) == divmod(at, width), (name, at)
+
+
+check_pixels()
+
+# An update makes lost copies from the one that's left, and they show the same parts.
+for left_over in "large", "square", "icon":
+    for name in expected:
+        if not name.endswith(left_over):
+            os.remove(f"out/{name}")
+    updates = requests.replace('"add"', '"update"')
+    output = subprocess.check_output(command, input=updates, text=True, timeout=60)
+    assert [json.loads(line)["kept"] for line in output.splitlines()] == [[left_over]] * 3, output
+    check_pixels()

@@ -56,3 +56,13 @@ assert len(work(["800", "400"], lines("update", sets))) == len(sets)
 for name, earlier in zip(sets, before):
     now = os.stat(f"out/{name}")
     assert (now.st_ino, now.st_ctime_ns) == (earlier.st_ino, earlier.st_ctime_ns)
+
+# An original that's a link is judged by the file that it leads to, if that's inside --originals.
+for name, target in ("inner", "in/target"), ("outer", "target"):
+    Path(target).write_text("picture")
+    os.symlink(os.path.relpath(target, "in"), f"in/{name}")
+work(["800"], lines("add", ["inner", "outer"]))
+answers = work(["800"], lines("update", ["inner", "outer"]))
+assert [answer["kept"] for answer in answers] == [["800"], []], answers
+Path("in/target").write_text("another picture")
+assert work(["800"], lines("update", ["inner"]))[0]["kept"] == []
