@@ -987,3 +987,147 @@ test "one site's sets follow its sizes through eight workers" with scenarios {
     )
   })
 }
+
+// These are the sizes that the next tests update to. Of their sets, a gains medium and loses icon,
+// b only loses icon, and c needs nothing.
+const moved_line = large_only_line + " --size medium=fit:100x100 --memory 1M"
+
+fn with_sets_to_move(can_swap: Bool, scene: fn()) {
+  with_sets(["a"], () => {
+    _ = run_command("{wider_line} --memory 1M", input: add("b"))
+    _ = run_command(moved_line, input: add("c"))
+    main_host().edit_disk(disk => { disk.supports_swaps = can_swap })
+    scene()
+  })
+}
+
+// Lists the sizes in a set, and fails the test if a copy isn't whole. The fake shows a file with
+// hard links under only one name, so call this once .work has been cleared.
+fn sizes_in(name: Str) -> Text {
+  ends = [("large", " 200x100"), ("medium", " 100x50"), ("icon", " 10x10")]
+  ends
+    .filter_map(((size, end)) => {
+      picture = try read_file("out/{name}/{size}")
+      expect picture.starts_with("{name} > ") and picture.ends_with(end)
+      size
+    })
+    .join(" ")
+}
+
+fn expect_moved_or_as_before(answers: Str, may_be_lost: Bool) {
+  for (name, before) in [("a", "large icon"), ("b", "large medium icon"), ("c", "large medium")] {
+    sizes = sizes_in(name)
+    if sizes != "large medium" {
+      expect not answers.contains("ready {name}")
+      expect sizes == before or (may_be_lost and sizes == "")
+    }
+  }
+}
+
+test "whatever fails in an update, its set is the earlier one or the new one" with scenarios {
+  set_time_limit(120s)
+  can_swap = each(true, false)
+  with_sets_to_move(can_swap, () => {
+    requests = update("a") + update("b") + update("c")
+    answers = events(simulate(() => run_command(moved_line, input: requests)).stdout)
+    scenarios.power_loss()
+    _ = run_command(moved_line)  // This clears .work.
+    expect_moved_or_as_before(answers, may_be_lost: not can_swap)
+
+    // Sending it all again finishes the work, and brings no lost set back.
+    left = ["a", "b", "c"].filter(name => sizes_in(name) != "")
+    _ = run_command(moved_line, input: requests)
+    expect files_in_out() == left.map(name => "{name}/large {name}/medium").join(" ")
+  })
+}
+
+test "whichever file call fails in an update, it's answered, and a delete leaves no file"
+    with scenarios {
+  set_time_limit(120s)
+  can_swap = each(true, false)
+  is_deleted = each(true, false)
+  calls = each(0..=450)
+  with_sets_to_move(can_swap, () => {
+    process = start_command("{moved_line} --updates 1")
+    wait(1s)
+    main_host().edit_disk(disk => { disk.failing_calls = [calls] })
+    process.type_text(update("a") + update("b") + update("c"))
+    wait(5s)
+
+    // So the faults reach every call.
+    unused = main_host().edit_disk(disk => replace(edit disk.failing_calls, []))
+    if calls == 450 { expect not unused.is_empty() }
+    expect process.stdout().lines().size == 3
+    if is_deleted {
+      process.type_text(delete("a") + delete("b") + delete("c"))
+      wait(1s)
+      expect files_in_out() == ""
+    } else {
+      process.close_input()
+      expect process.wait_for_exit(1s) == 0
+      expect_moved_or_as_before(events(process.stdout()), may_be_lost: false)
+    }
+  })
+}
+
+test "whenever SIGTERM comes, updates stop quietly, and leave whole sets" with scenarios {
+  can_swap = each(true, false)
+  delay = 100ms * each(0..=60)
+  with_sets_to_move(can_swap, () => {
+    process = start_command("{moved_line} --updates 1")
+    wait(1s)
+    scenarios.set_disk_fault(:slow(100ms), optional: true)
+    process.type_text(update("a") + update("b") + update("c"))
+    wait(delay)
+
+    // So the signals reach every call.
+    if delay == 6s {
+      expect events(process.stdout()) == "ready a, ready b, ready c"
+    }
+
+    process.signal(:term)
+    expect process.wait_for_exit(5s) == 143 and process.stderr() == ""
+    expect not process.stdout().contains("reason") and not files_in_out().contains(".work")
+    expect_moved_or_as_before(events(process.stdout()), may_be_lost: false)
+  })
+}
+
+type Photo = a | b | c
+type Doing = adds(Photo) | updates(Photo) | deletes(Photo) | replaces(Photo) | waits
+
+test "in any mix of requests and new originals, a last update gives just the wanted copies" (
+  doings: List<Doing>,
+) with scenarios {
+  with_sets_to_move(true, () => {
+    process = start_command("{moved_line.replace("--memory 1M", "--memory 130000")} --updates 2")
+    var present = Set.of(Photo.all)
+    for at, doing in doings {
+      match doing {
+        :adds(photo) => {
+          process.type_text(add(photo.name))
+          present.add(photo)
+        }
+        :updates(photo) => process.type_text(update(photo.name))
+        :deletes(photo) => {
+          process.type_text(delete(photo.name))
+          present.swap_remove(photo)
+        }
+        :replaces(photo) => scenarios.write_file("in/{photo.name}", "{photo.name}!{"!".repeat(at)}")
+        :waits => wait(1s)
+      }
+    }
+
+    wait(1m)
+    for photo in Photo.all { process.type_text(update(photo.name)) }
+    process.close_input()
+    expect process.wait_for_exit(1m) == 0
+    names = Photo.all.filter(photo => present.has(photo)).map(photo => photo.name)
+    expect files_in_out() == names.map(name => "{name}/large {name}/medium").join(" ")
+    for name in names {
+      large = read_file("in/{name}").map(picture => "{picture} > 400x200+0+0 200x100")
+      expect read_file("out/{name}/large") == large
+      expect read_file("out/{name}/medium")
+        == large.map(picture => "{picture} > 200x100+0+0 100x50")
+    }
+  })
+}
