@@ -21,6 +21,7 @@ pub data MadeCopy { name: PresetName, view: View, is_exact: Bool }
 pub type Plan { pub readonly original: Dimensions, pub readonly steps: List<Step> }
   // No copy is made from a smaller picture, or from a crop that lacks part of it.
   claim every at, step in @steps { is_sound(step, @original, @steps, at) }
+  claim every step in @steps { not step.is_kept or step.source is none }
 
 spec fn is_sound(step: Step, original: Dimensions, steps: [Step], at: Int) -> Bool {
   from = step.source else return is_cut_from(View.of_original(original), step)

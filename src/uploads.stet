@@ -201,6 +201,11 @@ pub fn Uploads.add(
   budget = @schedule.limits.budget
   var jobs = List<Job>()
   for at, step in plan.steps {
+    invariant schedule.has_no_repeats(jobs) and every job in jobs { job.step < at }
+    invariant every job in jobs {
+      job.bytes == estimate(@estimator, plan, plan.steps[job.step])
+    }
+
     if step.is_kept { continue }
     bytes = @estimator.bytes_for(plan, step)
     if bytes > budget { fail TooLarge { bytes, budget } }

@@ -116,6 +116,9 @@ pub fn Worker.can_begin_update(self) -> Bool {
 }
 
 pub fn Worker.begin_updates(edit self) {
+  proved require @uploads.has_lost_no_job()
+  claim @uploads.has_lost_no_job()
+
   // After a signal no set can be read, and each try would give up another update.
   while @can_begin_update() and @quick_updates_left > 0 and not tasks.is_canceled() {
     request = @held.pop() else panic("an update is held")
@@ -131,6 +134,8 @@ pub fn Worker.begin_round(edit self) {
 }
 
 fn Worker.begin_update(edit self, new: NewUpload) {
+  claim if (old @uploads).has_lost_no_job() { @uploads.has_lost_no_job() }
+
   name = new.upload
   stamp = @folders.stamp(name)
   found = @folders.inspect(name, new.dimensions(), stamp) catch e {
@@ -148,6 +153,8 @@ fn Worker.begin_update(edit self, new: NewUpload) {
 
 // An update that has nothing to make ends here.
 fn Worker.keep_copies(edit self, upload: Upload, found: FoundSet) {
+  claim if (old @uploads).has_lost_no_job() { @uploads.has_lost_no_job() }
+
   if upload.is_whole() and found.file_count == upload.plan.steps.size {
     @folders.sync_sets()
     return @announce(upload)
@@ -318,6 +325,9 @@ fn Worker.record(edit self, job: Job, outcome: resizer.Outcome) {
 
 fn Worker.accept_copy(edit self, upload: Upload, job: Job) {
   proved require @uploads.awaits_outcome(job) and @uploads.by_id.get(job.upload) == upload
+  claim if (old @uploads).has_lost_no_job_but(job) {
+    @uploads.has_lost_no_job_but(job) and (fails or @uploads.has_lost_no_job())
+  }
 
   // An upload is announced only after its set has been published.
   claim before Worker.announce(_, announced) { Folders.publish(_, announced) returned _ }
