@@ -117,9 +117,16 @@ pub fn Folders.stamp(self, name: UploadName) -> Stamp? {
   Stamp { length: found.size, modified: found.modified }
 }
 
+// At the last look, the upload's original was as when its set was begun.
+pub spec fn is_unchanged(upload: Upload) -> Bool {
+  last Folders.stamp(_, name) returned seen and name == upload.name and seen == upload.stamp
+}
+
 // An update can't go on once its original has changed, since its kept copies are of the earlier
 // one.
 pub fn Folders.check_original(self, upload: Upload) {
+  claim if succeeds and upload.is_update { is_unchanged(upload) }
+
   if upload.is_update and @stamp(upload.name) != upload.stamp { fail OriginalChanged {} }
 }
 
@@ -160,6 +167,18 @@ pub fn Folders.prepare_drafts(self, upload: Upload) {
 pub data FoundSet { reusable: List<MadeCopy>, file_count: Size }
 
 pub fn Folders.inspect(self, name: UploadName, original: Dimensions, stamp: Stamp?) -> FoundSet {
+  // A copy is offered only if the set's record has it, from this very original.
+  claim if succeeds {
+    result.reusable.is_empty()
+      or any Folders.read_record(_, read) returned some(record) {
+        read == name
+          and stamp is not none
+          and record.stamp == stamp
+          and record.original == original
+          and every made in result.reusable { record.copies.has(made) }
+      }
+  }
+
   @check_set(name)
   files = io.list(@published(name)).filter(entry => entry.name != record_name)
   nothing = FoundSet { reusable: [], file_count: files.size }
@@ -242,6 +261,10 @@ spec fn Folders.is_whole(self, upload: Upload) -> Bool {
     and any io.sync_tree(folder) returned _ { identical(folder, @drafts(upload.name, upload.id)) }
 }
 
+spec fn may_replace(upload: Upload) -> Bool {
+  not upload.is_update or (is_unchanged(upload) and Folders.check_set(_, upload.name) returned _)
+}
+
 spec fn Folders.is_publishing(self, from: Path, to: Path, upload: Upload) -> Bool {
   identical(from, @drafts(upload.name, upload.id)) and identical(to, @published(upload.name))
 }
@@ -259,6 +282,10 @@ pub fn Folders.publish(self, upload: Upload) {
   // Nothing is moved, not even an earlier set, until the new one is whole.
   claim before io.rename(_, _, _) { @is_whole(upload) }
   claim before io.swap(_, _, _) { @is_whole(upload) }
+
+  // Nor is an update's set moved if its original has changed, or if it would replace none.
+  claim before io.rename(_, _, _) { may_replace(upload) }
+  claim before io.swap(_, _, _) { may_replace(upload) }
 
   // It succeeds only if the drafts have taken the upload's name, durably.
   claim if succeeds {
@@ -283,7 +310,13 @@ pub fn Folders.publish(self, upload: Upload) {
 }
 
 // An earlier try may have moved a set into place, and been stopped before it synced that.
-pub fn Folders.sync_sets(self) { io.sync(@out) }
+pub fn Folders.sync_sets(self) {
+  claim if succeeds {
+    any io.sync(synced) returned _ { identical(synced, @out) }
+  }
+
+  io.sync(@out)
+}
 
 fn Folders.save_record(self, upload: Upload) {
   // If the original has changed, the copies may be of either version, even once it's put back.

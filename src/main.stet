@@ -67,6 +67,7 @@ claim never uses Uploads.mark_made except [Worker.handle_ended_runs]
 
 // So nothing but a request can bring a deleted upload back.
 claim never uses Uploads.add except [Worker.handle_line, Worker.begin_updates]
+claim never uses Worker.begin_update except [Worker.begin_updates]
 claim never uses Held.push except [Worker.handle_line]
 
 // So only a request to delete a set unpublishes it.
@@ -116,6 +117,12 @@ fn main() -> u8 {
         and limits.budget == work.memory.bytes
         and limits.max_jobs == work.jobs
         and limits.max_overtakes == work.overtakes
+    }
+  }
+
+  claim before Worker.new(_, _, _, max_updates) {
+    any cli.read<Options>(_, _, _, _, _) returned given {
+      given.command is :work(work) and max_updates == work.updates
     }
   }
 

@@ -40,6 +40,14 @@ pub spec fn makes(step: Step, preset: Preset, original: Dimensions) -> Bool {
   step.name == preset.name and step.view == preset.view_of(original)
 }
 
+spec fn is_kept_rightly(step: Step, reusable: [MadeCopy]) -> Bool {
+  if step.is_kept {
+    reusable.has(MadeCopy { name: step.name, view: step.view, is_exact: step.is_exact })
+  } else {
+    every made in reusable { made.name != step.name or made.view != step.view }
+  }
+}
+
 // Positions in a copy with a sliver are slightly off, so it's only ever used whole.
 fn Step.can_supply(self, view: View) -> Bool {
   @view.covers(view) and @view.area() > view.area() and (@is_exact or @view.shows_same_part(view))
@@ -53,6 +61,9 @@ pub fn Plan.new(original: Dimensions, wanted: [Preset], reusable: [MadeCopy] = [
   claim every preset in wanted {
     any step in result.steps { makes(step, preset, original) }
   }
+
+  // Just the copies that are as they're wanted are kept, each with the sliver that it has.
+  claim every step in result.steps { is_kept_rightly(step, reusable) }
 
   var plan = Plan { original, steps: [] }
 

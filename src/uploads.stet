@@ -47,6 +47,10 @@ pub type Upload {
 
 pub spec fn Upload.has_copy(self, step: Int) -> Bool { @is_made.get(step) == true }
 
+pub spec fn Upload.has_every_copy(self) -> Bool {
+  every step in 0..@plan.steps.size { @has_copy(step) }
+}
+
 // The job is one of this upload's. Its source exists, and its copy doesn't yet.
 pub spec fn Upload.needs(self, job: Job) -> Bool {
   @jobs.has(job)
@@ -125,8 +129,7 @@ pub spec fn Uploads.needs(self, job: Job) -> Bool {
 }
 
 pub spec fn Uploads.is_complete(self, id: Int) -> Bool {
-  @by_id.get(id) is some(upload)
-    and every step in 0..upload.plan.steps.size { upload.has_copy(step) }
+  @by_id.get(id) is some(upload) and upload.has_every_copy()
 }
 
 // The job's run has ended, and what came of it hasn't been noted yet.

@@ -65,20 +65,31 @@ pub fn Worker.handle_line(edit self, number: Size, line: [u8]) {
   // No request is passed over.
   claim line.trim().is_empty() or messages.parse_request(line) called
   claim after messages.parse_request(_) returned request {
-    if request is :add(new) and (old @uploads).id_of(new.upload) is none {
+    if request is :add(new) and not (old @uploads).is_adding(new.upload) {
       Uploads.add(_, new.upload, Dimensions { width: new.width, height: new.height }) called
+        and not @held.has(new.upload)
     }
   }
 
-  // Each delete is carried out, and only another add brings the name back.
+  claim after messages.parse_request(_) returned request {
+    if request is :update(new) and not (old self).is_in_progress(new.upload) {
+      Held.push(_, new) called
+    }
+  }
+
+  // Each delete is carried out, and only another request brings the name back.
   claim after messages.parse_request(_) returned request {
     if request is :delete(named) {
-      Worker.delete(_, named.upload) called and @uploads.id_of(named.upload) is none
+      Worker.delete(_, named.upload) called and not @is_in_progress(named.upload)
     }
   }
 
-  claim before Uploads.add(_, name, _) {
-    last messages.parse_request returned :add(new) and new.upload == name
+  claim before Uploads.add(_, name, _, _, kind) {
+    last messages.parse_request returned :add(new) and new.upload == name and kind is :add
+  }
+
+  claim before Held.push(_, held) {
+    last messages.parse_request returned :update(new) and new == held
   }
 
   // Nothing is deleted unasked.
@@ -119,6 +130,13 @@ pub fn Worker.begin_updates(edit self) {
   proved require @uploads.has_lost_no_job()
   claim @uploads.has_lost_no_job()
 
+  // Only the update that has been held longest begins, and only while there's room.
+  claim before Worker.begin_update(state, new) {
+    last Held.pop returned some(first)
+      and first == new
+      and state.uploads.updates.size < state.max_updates
+  }
+
   // After a signal no set can be read, and each try would give up another update.
   while @can_begin_update() and @quick_updates_left > 0 and not tasks.is_canceled() {
     request = @held.pop() else panic("an update is held")
@@ -135,6 +153,20 @@ pub fn Worker.begin_round(edit self) {
 
 fn Worker.begin_update(edit self, new: NewUpload) {
   claim if (old @uploads).has_lost_no_job() { @uploads.has_lost_no_job() }
+
+  // It may keep only what was found in its own set, for the original's stamp at this moment.
+  claim Uploads.add.calls.size <= 1
+  claim before Uploads.add(_, added, original, stamped, kind) {
+    added == new.upload
+      and original == new.dimensions()
+      and (last Folders.stamp(_, added) returned current and current == stamped)
+      and any Folders.inspect(_, looked_at, dimensions, seen) returned set {
+        looked_at == added
+          and dimensions == original
+          and seen == stamped
+          and kind == :update(set.reusable)
+      }
+  }
 
   name = new.upload
   stamp = @folders.stamp(name)
@@ -154,6 +186,16 @@ fn Worker.begin_update(edit self, new: NewUpload) {
 // An update that has nothing to make ends here.
 fn Worker.keep_copies(edit self, upload: Upload, found: FoundSet) {
   claim if (old @uploads).has_lost_no_job() { @uploads.has_lost_no_job() }
+
+  // It's announced only if it has every copy, and either its set has been published, or the one
+  // that was found has no more files than copies and is durable.
+  claim before Folders.publish(_, published) { published == upload and upload.has_every_copy() }
+  claim before Worker.announce(_, announced) {
+    announced == upload
+      and upload.has_every_copy()
+      and (Folders.publish(_, upload) returned _
+        or (found.file_count == upload.plan.steps.size and Folders.sync_sets returned _))
+  }
 
   if upload.is_whole() and found.file_count == upload.plan.steps.size {
     @folders.sync_sets()
@@ -180,7 +222,7 @@ fn Worker.withdraw(edit self, name: UploadName) {
 fn Worker.delete(edit self, name: UploadName) {
   // The upload is no longer in progress, so nothing more is started or announced for it. Others are
   // left alone.
-  claim every _, upload in @uploads.by_id { upload.name != name }
+  claim not @held.has(name) and every _, upload in @uploads.by_id { upload.name != name }
   claim every id, upload in old @uploads.by_id {
     upload.name == name or @uploads.by_id.get(id) == upload
   }
@@ -236,6 +278,14 @@ fn Worker.start_next_run(edit self) -> Bool {
         and step == upload.plan.steps[job.step]
         and job.bytes == estimate(queue.estimator, upload.plan, step)
         and (old @folders).are_files_of(source, target, upload, job.step)
+    }
+  }
+
+  // No run of an update starts once its original has been seen to change.
+  claim before Resizer.start(_, _, _, _) {
+    any Uploads.start_next(queue) returned some(job) {
+      queue.by_id.get(job.upload) is some(upload)
+        and (not upload.is_update or folders.is_unchanged(upload))
     }
   }
 
