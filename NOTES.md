@@ -37,14 +37,14 @@ These are the answers that the program goes by until the owner says otherwise.
 - Blank lines and unknown fields in requests are ignored.
 
 ### Updates
-- An update keeps a copy if the set's record has it under that size's name, with the part and the dimensions that are wanted now, and its file isn't missing, empty or a link. It makes the other sizes, and drops the other copies.
-- It keeps nothing if the original is missing or has changed since the set was begun, if the request's dimensions aren't the set's, if the set holds anything but its copies and its record, or if the record is missing or can't be read.
-- A set is begun when its add is read, or when its update stops being held. If the original changes during an add, the add goes on, and the next update keeps nothing.
-- A kept crop that was widened is still only used whole. A copy that isn't kept is never a source, and a kept copy needs no memory.
-- With nothing to make or drop, the set is untouched. With no set, the update fails. Only a folder is a set.
+- A set is begun when its add is read, or when its update stops being held. If the original has changed by the end of an add, the add is still announced, and the next update keeps nothing.
 - An update fails if its original's length or time changes, or if the original comes or goes. That's looked at before and after each run, and just before the set is replaced.
-- At most `--updates` are under way. The rest are held, and begin in the order that they came. One that has failed or been canceled makes room at once, though its runs have their memory until they're gone.
-- An update of a name with an add or an update in progress, held or not, is refused. An add or a delete cancels the name's update, which gets no answer. That's so even if the add then fails.
+- A kept crop that was widened is still only used whole. A copy that isn't kept is never a source, not even for the same size under a new name.
+- A kept copy that a new one is made from is copied, and gets a new modification time. The others are hard links to the earlier files, if the disk has those.
+- Only a folder is a set. The record replaces any file that a resizer leaves under its name.
+- An update that has failed or been canceled makes room for a held one at once, though its runs have their memory until they're gone.
+- When many updates in a row need no run, the worker turns to its requests and runs between them, and the rest are held meanwhile.
+- An add cancels its name's update even if the add then fails.
 
 ### Settled by the owner
 - **What counts as being overtaken?** An upload is waiting while one of its copies lacks only memory or a free slot. Each job of a later upload that starts meanwhile overtakes it once. The count covers the upload's whole stay, and doesn't start again for each copy.

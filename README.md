@@ -33,17 +33,35 @@ icon: 64x64 from 200x200+0+0 of square, 16953600 bytes
 ```
 
 ## Requests and answers
-The worker reads requests from standard input and prints answers as they come, each a line of JSON. A request is an `add`, as above, or `{"do":"delete","upload":"noise.ppm"}`.
+The worker reads requests from standard input and prints answers as they come, each a line of JSON. A request is an `add`, as above, an `update` with the same fields, or `{"do":"delete","upload":"noise.ppm"}`.
 
 | An answer's `event` | What it means |
 |-|-|
-| `ready` | All the `copies` of the `upload` are on disk. |
+| `ready` | All the `copies` of the `upload` are on disk. An update's answer also lists the files that it `kept`. |
 | `failed` | The `upload` was given up, for a `reason`: a run failed or hung, say, or would need more than the whole budget. |
 | `deleted` | The work on the `upload` is canceled, and its set is gone. The original is left alone. |
 | `not_deleted` | The work is canceled, but copies may remain, for a `reason`. Send the delete again. |
 | `refused` | The request on this `line` changed nothing, for a `reason`. |
 
 When its input ends, the worker finishes what it has and exits with 0, even if some uploads failed. It exits with 1 if it can't go on, and with 2 for a bad command line. Ctrl-C or SIGTERM stops its runs. The queue isn't saved, so after a restart, send again each upload's last request if it had no answer.
+
+## When the sizes change
+Start the worker with the new sizes, and send an `update` for each upload. It makes just the copies that the published set lacks, and drops those that are no longer wanted.
+
+```sh
+echo '{"do":"update","upload":"noise.ppm","width":1200,"height":800}' |
+  tmp/main work --originals tmp/originals --out tmp/copies --resizer examples/resize_ppm.py \
+    --memory 512M --size large=fit:600x600 --size small=fit:300x300
+```
+```text
+{"event":"ready","upload":"noise.ppm","copies":[{"file":"large.ppm","width":600,"height":400},{"file":"small.ppm","width":300,"height":200}],"kept":["large.ppm"]}
+```
+- **What's kept.** A copy is kept, byte for byte, if it has a wanted size's name, part and dimensions, and its file isn't missing, empty or a link. The worker goes by a record in the set's folder, `.thumbnails.json`.
+- **When nothing is.** Every copy is made again if the original is missing or has changed since the set was begun, if the request's dimensions aren't the set's, if a resizer left other files in the set, or if the set has no readable record, as those from before updates don't.
+- **The original is judged only by its length and modification time,** so a replaced original with the same length and time goes unnoticed. Send an `add` for that.
+- **The earlier set** stays until the new one is whole, and stays if the update fails, as it does if the original changes meanwhile. With nothing to make or drop, the set is untouched. An update never creates a set, so if it answers `it has no set to update`, send an `add`.
+- **You can send them all at once.** Only `--updates` are under way at a time. The rest are held, and begin in the order that they came. Adds are never held.
+- **Other requests.** An update is refused while its name has an add or an update in progress, held or not. An add or a delete cancels the name's update, which then gets no answer.
 
 ## Options
 | Option | Default | |
@@ -53,6 +71,7 @@ When its input ends, the worker finishes what it has and exits with 0, even if s
 | `--bytes-per-pixel` | 4 | What each pixel of its whole source, and of its copy, adds to that |
 | `--overtakes` | 20 | How many jobs of later uploads may start ahead of a waiting upload. After that, memory is saved up for it |
 | `--jobs` | 4 | How many jobs may run at once |
+| `--updates` | 4 | How many updates may be under way at once |
 | `--timeout` | 1m | How long a run may take |
 
 The budget is on estimates, and not on what a resizer really uses, so measure yours and set the estimate to match.
@@ -63,15 +82,17 @@ It's run with no shell, as `PROGRAM SOURCE TARGET WxH+X+Y WxH`. It has to cut th
 ## What's proved
 The proofs take the word of Stet's library for what a file call did, and for when a process is gone. It's wrong about that if a run's watcher is killed, as NOTES.md explains.
 
-**The budget.** The schedule never admits jobs whose estimates add up to more than `--memory`, or more jobs than `--jobs`. Each run of the resizer is of one job that it has just admitted, and that job's bytes are the estimate above for its copy. They're freed only when the run is reported gone, or if it was never started. An upload is turned away for its size just if one of its jobs exceeds the whole budget.
+**The budget.** The schedule never admits jobs whose estimates add up to more than `--memory`, or more jobs than `--jobs`. Each run of the resizer is of one job that it has just admitted, and that job's bytes are the estimate above for its copy. They're freed only when the run is reported gone, or if it was never started. An upload is turned away for its size just if one of its jobs exceeds the whole budget, and a kept copy has no job.
 
-**Sources.** Every size is planned, fits its box and is no enlargement. A copy's source is the original or an earlier copy. It shows all of the copy's part of the picture, and what's cut from it has at least the copy's width and height. A copy whose cut was widened is only ever used whole. Each run is given its own step of the plan, and starts only once its source has been made. The proof stops where that step is written out as the resizer's arguments.
+**Sources.** Every size is planned, fits its box and is no enlargement. A copy's source is the original or an earlier copy. It shows all of the copy's part of the picture, and what's cut from it has at least the copy's width and height. A copy whose cut was widened is only ever used whole. Each run is given its own step of the plan, and starts only once its source has been made or kept. The proof stops where that step is written out as the resizer's arguments.
 
 **Overtaking.** Whenever runs are started, every copy that's still needed and whose source exists is waiting or running. A waiting job stays until it starts or its upload ends. Each job that starts is counted against every earlier upload that's waiting, and no count passes `--overtakes`. When nothing is running and an upload is waiting, the schedule picks a job.
 
-**Announcing.** A set is published only after each of its runs has exited with 0 and left nothing running, and while none of its jobs is running. Publishing moves nothing until each copy has been seen as a file that's neither empty nor a link, and the drafts have been synced. `ready` is answered only after they've been durably moved to the upload's name. The proof stops at the answer, before it's printed.
+**Announcing.** A set is published only after each of its runs has exited with 0 and left nothing running, and while none of its jobs is running. Publishing moves nothing until each copy has been seen as a file that's neither empty nor a link, and the drafts have been synced. `ready` is answered only after they've been durably moved to the upload's name. The exception is an update that keeps every copy and counted no other file, which only syncs `--out`. The proof stops at the answer, before it's printed.
 
-**Deleting.** Each line that's parsed as a delete is carried out, and no other line deletes anything. A delete ends its upload, tells each of its runs to stop, and keeps the other uploads in progress. Only an upload in progress has runs started or is announced, and only another add brings its name back. The answer is `deleted` only if its published set is gone, and so is all that was listed in its folder in `.work`, apart from the drafts of runs that aren't gone yet. That those go later is only tested.
+**Deleting.** Each line that's parsed as a delete is carried out, and no other line deletes anything. A delete ends its upload, held or not, tells each of its runs to stop, and keeps the other uploads that are under way. Only an upload in progress has runs started or is announced, and only another add or update brings its name back. The answer is `deleted` only if its published set is gone, and so is all that was listed in its folder in `.work`, apart from the drafts of runs that aren't gone yet. That those go later is only tested.
+
+**Updates.** An update keeps a copy only if the record that it read has it with the wanted name, part and dimensions, for the request's dimensions, and for the length and time that it has just seen of the original. It starts no run, and moves no set, unless the original was unchanged at the last look. It begins only while fewer than `--updates` are under way, and only if no update has been held longer. Writing and reading the record, finding a file's length and time, looking over the set's files and carrying the kept ones into the new set are only tested.
 
 **Originals.** The worker starts only if neither of `--originals` and `--out` lies in the other, and each run's target is a path below `--out`. That goes by the paths, so it doesn't cover an original that's a link into `--out`, or a resizer that writes elsewhere.
 
@@ -83,10 +104,12 @@ The proofs take the word of Stet's library for what a file call did, and for whe
 - Reading the command line and the requests, printing the answers, and the names of the originals', the sets' and the copies' files.
 - That a copy has the right shape and shows the middle, that the original is read only when no copy will do, and that a chain of cuts loses nothing at any of the four edges.
 - That the resizer gets its arguments in the right form. The budget is also measured from inside simulated runs.
+- That an update keeps all that it may and uses the smallest source, that its copies have an add's order, and that a chain of updates loses nothing at any edge.
+- That held updates hold up no add and no timeout.
 - That no job waits without a reason, and that every upload gets its answer.
 - That a set is whole or absent, and that answers stay true, through a crash, a power cut or a failing disk. A disk that can't swap folders is only simulated.
 - That timeouts, deletes and signals really end a run, and that drafts are removed.
 - That drafts which can't be removed hold up no other upload, and keep no deleted set on the site.
 - That SIGKILL on the worker ends its runs, and that a process which lives on anyway can't write into the next worker's sets.
 
-The scripts in test/ use real processes and pictures, and a backlog of 10,000 uploads.
+The scripts in test/ use real processes and pictures, a backlog of 10,000 uploads and one of 100,000 updates.
