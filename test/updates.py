@@ -9,7 +9,15 @@ from pathlib import Path
 
 signal.alarm(240)
 os.mkdir("in")
-Path("resize").write_text('#!/bin/sh\necho "$3 $4" > "$2"\n')
+
+# The size 200 of a set waits for the fresh upload, so the updates stay held however slow the sender.
+Path("resize").write_text("""#!/bin/sh
+case "$2" in
+  */fresh/*) touch go ;;
+  */200) until [ -e go ]; do sleep 0.05; done ;;
+esac
+echo "$3 $4" > "$2"
+""")
 os.chmod("resize", 0o755)
 
 sets = [f"set{n}" for n in range(200)]
@@ -24,7 +32,8 @@ def lines(action, names):
 
 def work(sizes, requests, from_file=False):
     command = [os.environ["PROGRAM"], "work", "--originals=in", "--out=out", "--memory=1G"]
-    command += ["--resizer=./resize"] + [f"--size={name}=fit:{name}x{name}" for name in sizes]
+    command += ["--resizer=./resize", "--jobs=5"]
+    command += [f"--size={name}=fit:{name}x{name}" for name in sizes]
     Path("requests").write_text("\n".join(requests))
     with open("requests") as file:
         source = {"stdin": file} if from_file else {"input": file.read()}
@@ -36,8 +45,8 @@ work(["800", "400"], lines("add", sets))
 
 # The first time, each set gains a copy. The second time it loses one, so no update has a run.
 for sizes, from_file in (["800", "400", "200"], False), (["800", "400"], True):
-    requests = lines("update", sets + absent) + lines("add", ["fresh"])
-    answers = work(sizes, requests + lines("delete", absent[-10_000:]), from_file)
+    requests = lines("update", sets + absent) + lines("delete", absent[-10_000:])
+    answers = work(sizes, requests + lines("add", ["fresh"]), from_file)
     counts = collections.Counter((answer["event"], str(answer.get("kept"))) for answer in answers)
     assert counts == {
         ("ready", "['800', '400']"): 200,
