@@ -4,7 +4,7 @@
 These are the answers that the program goes by until the owner says otherwise.
 
 - **What if a crash loses a set in the middle of an update, on a disk that can't swap folders?** That loss is settled below, but sending an update again doesn't mend it, since an update never creates a set. It answers `it has no set to update`, and the site has to add the upload.
-- **What if an original is a link that leads out of `--originals`?** The worker may read nothing there, so it can't see that file's length or time. An update then keeps nothing, and doesn't notice a change while it's under way. The same goes for any original that the worker can't look at. The alternative is to let the worker read outside `--originals`.
+- **What if an original is a link that leads out of `--originals`?** The worker may read nothing there, so it can't see that file's length or time, and logs that at most once an hour. An update then keeps nothing, and doesn't notice a change while it's under way. The same goes for any original that the worker can't look at. The alternative is to let the worker read outside `--originals`.
 
 ## Rules that must always hold
 1. The estimated memory of running jobs never exceeds the budget. A run that's being killed counts until it's gone.
