@@ -3,13 +3,12 @@
 ## Open questions
 These are the answers that the program goes by until the owner says otherwise.
 
-- **What if a crash loses a set in the middle of an update, on a disk that can't swap folders?** That loss is settled below, but sending an update again doesn't mend it, since an update never creates a set. It answers `it has no set to update`, and the site has to add the upload.
-- **What if an original is a link that leads out of `--originals`?** The worker may read nothing there, so it can't see that file's length or time, and logs that at most once an hour. An update then keeps nothing, and doesn't notice a change while it's under way. The same goes for any original that the worker can't look at. The alternative is to let the worker read outside `--originals`.
+- **May an urgent upload pass one that has already been overtaken `--overtakes` times?** No. The ticket prefers urgent jobs without exception, but it doesn't lift rule 3, so that rule wins where they clash. Each urgent job overtakes every earlier upload that's waiting, and so counts against a whole import at once. With the default of 20 and four sizes, five urgent uploads pass an import, and the sixth waits behind what's left of it. A higher `--overtakes` lets more pass, but also lets more small pictures pass a giant one. The alternatives are a separate limit for urgent jobs, or not counting them, which would let them starve the others.
 
 ## Rules that must always hold
 1. The estimated memory of running jobs never exceeds the budget. A run that's being killed counts until it's gone.
 2. No copy is made from a smaller picture, or from a crop that lacks part of it.
-3. A waiting upload is overtaken no more than the set number of times.
+3. A waiting upload is overtaken no more than the set number of times, even by urgent ones.
 4. An upload is announced only when its whole set exists, and the site never sees part of a set.
 5. Once an upload is deleted, nothing more is started or announced for it, and none of its copies stay.
 6. A run that hangs is killed, and one bad upload doesn't stop the others.
@@ -17,6 +16,8 @@ These are the answers that the program goes by until the owner says otherwise.
 8. An update never keeps, or makes a copy from, a copy of an earlier original, as far as length and time can tell.
 9. After an update's `ready`, the set has just the copies that an add would give, with the same dimensions and showing the same parts.
 10. Every rule that holds for an add holds for an update.
+11. An urgent upload gets the same copies and the same answer as an ordinary one.
+12. While no upload is urgent, the job that starts is the first in line that fits, as far as rule 3 allows.
 
 ## Other rules
 - The dimensions in a request are trusted. The worker never opens a picture, so a missing original shows up as a failed run.
@@ -46,6 +47,11 @@ These are the answers that the program goes by until the owner says otherwise.
 - When many updates in a row need no run, the worker turns to its requests and runs between them, and the rest are held meanwhile.
 - An add cancels its name's update even if the add then fails.
 
+### Urgent uploads
+- An `urgent` of `null` is refused, like any other value that isn't `true` or `false`.
+- An earlier upload's job that starts while an urgent upload waits doesn't overtake it, so no memory is saved up for an urgent upload at the cost of earlier ones.
+- An urgent add that cancels its name's update is urgent.
+
 ### Settled by the owner
 - **What counts as being overtaken?** An upload is waiting while one of its copies lacks only memory or a free slot. Each job of a later upload that starts meanwhile overtakes it once. The count covers the upload's whole stay, and doesn't start again for each copy.
 - **What if one job needs more than the whole budget?** The upload fails at once. Running it alone would break the budget.
@@ -57,3 +63,5 @@ These are the answers that the program goes by until the owner says otherwise.
 - **May a crash lose an earlier set on a disk that can't swap folders?** Yes, between the two renames that replace it. The request had no answer, so the site sends it again. An add then makes a set, and an update finds none.
 - **Should `deleted` wait for a run that's being stopped?** No, so that run's drafts outlast the answer, normally by 2 seconds at most. If they then can't be removed, only the log says so. Waiting would also hold up a new upload of that name.
 - **What if the system is briefly out of processes or open files?** The worker exits with 1, as for any resizer that can't be started.
+- **What if a crash loses a set in the middle of an update, on a disk that can't swap folders?** Sending the update again doesn't mend it, since an update never creates a set. It answers `it has no set to update`, and the site has to add the upload.
+- **What if an original is a link that leads out of `--originals`?** The worker may read nothing there, so it can't see that file's length or time, and logs that at most once an hour. An update then keeps nothing, and doesn't notice a change while it's under way. The same goes for any original that the worker can't look at.
