@@ -1,5 +1,6 @@
 // Decides which job starts next. Uploads stand in line in the order that they came. A later one may
-// use memory that's too little for those ahead of it, until one of them has been passed too often.
+// pass those ahead of it if it's urgent, or with memory that's too little for them, until one of
+// them has been passed too often.
 
 pub data Limits { budget: Size, max_jobs: JobCount, max_overtakes: Size }
 pub type JobCount = Int where it >= 1
@@ -8,13 +9,14 @@ pub type JobCount = Int where it >= 1
 pub data Job { upload: Int, step: Size, bytes: Size }
 
 // An upload's place in line. `ready` has its jobs whose sources exist, and that haven't started.
-data Place { upload: Int, ready: List<Job>, overtaken: Size = 0 }
+data Place { upload: Int, ready: List<Job>, is_urgent: Bool, overtaken: Size = 0 }
 
 fn Place.is_waiting(self) -> Bool { not @ready.is_empty() }
 
 pub type Schedule {
   pub readonly limits: Limits,
   line: List<Place>,
+  urgent_count: Size = 0,  // so that a long line isn't searched for urgent uploads in vain
   pub readonly running: List<Job>,
 }
   // The estimated memory of running jobs never exceeds the budget.
@@ -35,6 +37,7 @@ pub type Schedule {
   claim every place in @line {
     has_no_repeats(place.ready) and every job in place.ready { not @running.has(job) }
   }
+  claim @urgent_count == @line.count(place => place.is_urgent)
   claim every method { @limits == old @limits }
 
 pub spec fn has_no_repeats(jobs: [Job]) -> Bool {
@@ -53,17 +56,18 @@ pub spec fn Schedule.is_all_before(self, upload: Int) -> Bool {
 
 pub fn Schedule.new(limits: Limits) -> Schedule { Schedule { limits, line: [], running: [] } }
 
-// Puts a new upload at the back of the line.
-pub fn Schedule.join(edit self, upload: Int, ready: [Job]) {
+// Puts a new upload at the back of the line, even if it's urgent.
+pub fn Schedule.join(edit self, upload: Int, ready: [Job], is_urgent: Bool = false) {
   require every job in ready { job.bytes <= @limits.budget and job.upload == upload }
   proved require @is_all_before(upload) and has_no_repeats(ready)
   proved require every job in ready { not @running.has(job) }
-  claim @line == old @line + [Place { upload, ready }] and @running == old @running
+  claim @line == old @line + [Place { upload, ready, is_urgent }] and @running == old @running
   claim every job: Job {
     @has_waiting(job) == ((old self).has_waiting(job) or ready.has(job))
   }
 
-  @line.push(Place { upload, ready })
+  @line.push(Place { upload, ready, is_urgent })
+  if is_urgent { @urgent_count += 1 }
 }
 
 // Adds a job whose source has just been made. Its upload keeps its place and its count.
@@ -94,7 +98,8 @@ pub fn Schedule.leave(edit self, upload: Int) {
     @has_waiting(job) == ((old self).has_waiting(job) and job.upload != upload)
   }
 
-  _ = @line.remove(@position_of(upload))
+  left = @line.remove(@position_of(upload))
+  if left.is_urgent { @urgent_count -= 1 }
 }
 
 fn Schedule.position_of(self, upload: Int) -> Size {
@@ -139,12 +144,23 @@ spec fn counts_overtakes(before: [Place], after: [Place], started: Int) -> Bool 
   }
 }
 
-// Finds the first job that fits, as a position in the line and an index among that upload's jobs.
+// Finds the next job, as a position in the line and an index among that upload's jobs.
 fn Schedule.choose(self) -> (Size, Size)? {
   if @running.size >= @limits.max_jobs { return none }
+  if @urgent_count > 0 and @first_that_fits(is_urgent: true) is some(found) { return found }
+  @first_that_fits(is_urgent: false)
+}
+
+// Looks among the urgent uploads or among the others, and never past one of either kind that can't
+// be overtaken again.
+fn Schedule.first_that_fits(self, is_urgent: Bool) -> (Size, Size)? {
   free = @limits.budget - @running.sum(job => job.bytes)
   for position, place in @line {
-    if place.ready.find_where(job => job.bytes <= free) is some(index) { return (position, index) }
+    if place.is_urgent == is_urgent
+        and place.ready.find_where(job => job.bytes <= free) is some(index) {
+      return (position, index)
+    }
+
     if place.is_waiting() and place.overtaken >= @limits.max_overtakes { return none }
   }
 

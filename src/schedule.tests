@@ -1,7 +1,15 @@
 // Lines up an upload of one job for each of `sizes`, numbered from 0, under a budget of 10.
-fn line_of(sizes: [Size], max_overtakes: Size = 2, max_jobs: JobCount = 99) -> Schedule {
+fn line_of(
+  sizes: [Size],
+  max_overtakes: Size = 2,
+  max_jobs: JobCount = 99,
+  urgent: [Int] = [],
+) -> Schedule {
   var schedule = Schedule.new(Limits { budget: 10, max_jobs, max_overtakes })
-  for upload, bytes in sizes { schedule.join(upload, [Job { upload, step: 0, bytes }]) }
+  for upload, bytes in sizes {
+    schedule.join(upload, [Job { upload, step: 0, bytes }], urgent.has(upload))
+  }
+
   schedule
 }
 
@@ -61,9 +69,56 @@ test "an upload that leaves frees the line at once, but its memory only when its
   expect schedule.start_all() == [3] and schedule.running_jobs(0).is_empty()
 }
 
+test "urgent uploads go first, and each kind goes in the order that it came" {
+  var schedule = line_of([1, 1, 1, 1, 1], urgent: [1, 3])
+  expect schedule.start_all() == [1, 3, 0, 2, 4]
+}
+
+test "an urgent upload's later jobs go first too" {
+  var schedule = line_of([1, 1], max_jobs: 1, urgent: [1])
+  expect schedule.start_all() == [1]
+  schedule.finish_oldest()
+  schedule.offer(Job { upload: 1, step: 1, bytes: 1 })
+  expect schedule.start_all() == [1]
+}
+
+test "others start while no urgent job fits, until they've passed it too often" {
+  var schedule = line_of([1, 1, 10, 1, 1, 1], urgent: [0, 2])
+  expect schedule.start_all() == [0, 1, 3, 4]
+  for _ in 0..4 { schedule.finish_oldest() }
+  expect schedule.start_all() == [2]
+}
+
+test "urgent uploads pass a waiting one only so often, and go first again once it has started" {
+  var schedule = line_of([1, 1, 1], urgent: [1, 2])
+  expect schedule.start_next()?.upload == 1 and schedule.start_next()?.upload == 2
+  schedule.join(3, [Job { upload: 3, step: 0, bytes: 1 }])
+  schedule.join(4, [Job { upload: 4, step: 0, bytes: 1 }], is_urgent: true)
+  expect schedule.start_all() == [0, 4, 3]
+}
+
+test "an urgent upload can't pass one that's at its limit, even if another is ahead of that" {
+  var schedule = line_of([1, 10, 1, 1], max_overtakes: 1)
+  expect schedule.start_all() == [0, 2]
+  schedule.offer(Job { upload: 0, step: 1, bytes: 1 })
+  schedule.join(4, [Job { upload: 4, step: 0, bytes: 1 }], is_urgent: true)
+  expect schedule.start_all() == [0]
+}
+
+test "with no overtaking, an urgent upload waits its turn" {
+  var schedule = line_of([1, 1, 1], max_overtakes: 0, urgent: [2])
+  expect schedule.start_all() == [0, 1, 2]
+}
+
 type Need = Int where 0 <= it <= 10
 type Patience = Int where 0 <= it <= 3
-type Event = arrive(List<Need>) | make_source(u8, Need) | leave(u8) | end_run(u8)
+
+type Event =
+  | arrive(List<Need>)
+  | arrive_urgently(List<Need>)
+  | make_source(u8, Need)
+  | leave(u8)
+  | end_run(u8)
 
 // What someone who only watches the calls knows. Uploads are numbered as they come.
 type Watcher {
@@ -72,6 +127,7 @@ type Watcher {
   waiting: List<Job> = [],
   running: List<Job> = [],
   passed: List<Int> = [],
+  is_urgent: List<Bool> = [],
   jobs_seen: Size = 0,
 }
 
@@ -84,11 +140,16 @@ fn Watcher.new_job(edit self, upload: Int, bytes: Size) -> Job {
 
 fn Watcher.apply(edit self, event: Event, edit schedule: Schedule) {
   match event {
-    :arrive(needs) => {
+    :arrive(needs) | :arrive_urgently(needs) => {
       upload = @passed.size
+      @is_urgent.push(event is :arrive_urgently(_))
       @passed.push(0)
       @present.push(upload)
-      schedule.join(upload, needs.first_items(3).map(bytes => @new_job(upload, bytes)))
+      schedule.join(
+        upload,
+        needs.first_items(3).map(bytes => @new_job(upload, bytes)),
+        @is_urgent[upload],
+      )
     }
     :make_source(pick, bytes) => if not @present.is_empty() {
       schedule.offer(@new_job(@present[Int(pick) % @present.size], bytes))
@@ -111,6 +172,10 @@ fn Watcher.is_waiting(self, upload: Int) -> Bool { @waiting.any(job => job.uploa
 fn Watcher.free_bytes(self) -> Int { @limits.budget - @running.sum(job => job.bytes) }
 
 fn Watcher.see_start(edit self, started: Job) {
+  // Of the jobs that could start, the urgent go first, then earlier uploads, then earlier jobs.
+  able = @waiting.filter(job => not @has_reason_to_wait(job))
+  expect able.min_by(job => (not @is_urgent[job.upload], job.upload, job.step)) == started
+
   @running.push(@waiting.remove(@waiting.find(started) else panic("it wasn't waiting")))
   for earlier in 0..started.upload {
     if @is_waiting(earlier) { @passed[earlier] += 1 }
@@ -135,7 +200,7 @@ fn watch(events: [Event], max_overtakes: Size, max_jobs: JobCount) -> Watcher {
   watcher
 }
 
-test "counted from outside, the limits hold and every job runs once" (
+test "counted from outside, the limits hold and every job runs once, in its turn" (
   max_overtakes: Patience,
   has_few_slots: Bool,
   events: List<Event>,
