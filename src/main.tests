@@ -1131,3 +1131,77 @@ test "in any mix of requests and new originals, a last update gives just the wan
     }
   })
 }
+
+fn urgent(request: Str, value: Str = "true") -> Text {
+  request.replace("}\n", `,"urgent":` + value + "}\n")
+}
+
+test "an urgent upload goes first, with the same copies and the same answer" with scenarios {
+  with_site(() => {
+    line = "{work_line} --memory 1M --jobs 1"
+    plain = run_command(line, input: add("a") + add("b")).stdout.lines().map(answer => "{answer}\n")
+    files = ["large", "icon", record_file]
+    before = files.map(file => read_file("out/b/{file}") else panic("a file is missing"))
+    expect run_command(line, input: delete("b") + add("a") + urgent(add("b"))).stdout
+      .ends_with(plain[1] + plain[0])
+    expect files.filter_map(file => read_file("out/b/{file}")) == before
+  })
+}
+
+test "an urgent upload waits for a run that has started, and doesn't stop it" with scenarios {
+  limit = each("--memory 1M --jobs 1", "--memory 100000")
+  with_site(() => {
+    process = start_command("{work_line} {limit}")
+    process.type_text(add("a") + add("b"))
+    wait(0.5s)
+    process.type_text(urgent(add("c")))
+    wait(2.4s)
+    expect process.stdout() == "" and files_in_out() == ".work/0/large .work/2/large"
+    wait(1m)
+    expect events(process.stdout()) == "ready c, ready a, ready b" and Exec.calls.count(is_run) == 6
+  })
+}
+
+test "urgent uploads pass a waiting one only as often as any may" with scenarios {
+  (overtakes, order) = each(
+    (0, "ready a, ready b, ready c, ready d"),
+    (2, "ready c, ready a, ready b, ready d"),
+    (3, "ready c, ready a, ready b, ready d"),
+    (4, "ready c, ready d, ready a, ready b"),
+  )
+  with_site(() => {
+    input = add("a") + add("b") + urgent(add("c")) + urgent(add("d"))
+    ran = run_command("{work_line} --memory 1M --jobs 1 --overtakes {overtakes}", input: input)
+    expect events(ran.stdout) == order
+  })
+}
+
+test "only an add is urgent, and only by its own mark" with scenarios {
+  (requests, expected) = each(
+    (urgent(add("b"), "false"), "ready a, ready b"),
+    (urgent(add("b"), `"yes"`), "refused, ready a"),
+    (urgent(update("b")), "ready a, ready b"),
+    (update("b") + urgent(add("b"), "1"), "refused, ready a, ready b"),
+    (update("b") + urgent(add("b")), "ready b, ready a"),
+    (add("b") + urgent(add("b")), "refused, ready a, ready b"),
+    (urgent(add("b")) + add("b"), "refused, ready b, ready a"),
+    (urgent(add("b")) + delete("b") + add("b"), "deleted b, ready a, ready b"),
+    (urgent(add("b", 4000, 2000)) + add("b"), "failed b, ready a, ready b"),
+  )
+  with_sets(["b"], () => {
+    ran = run_command("{wider_line} --memory 1M --jobs 1", input: add("a") + requests)
+    expect events(ran.stdout) == expected
+  })
+}
+
+test "the mark ends with its add's answer" with scenarios {
+  with_site(() => {
+    process = start_command("{work_line} --memory 1M --jobs 1")
+    for request in [urgent(add("b")), add("b")] {
+      process.type_text(add("a") + request)
+      wait(1m)
+    }
+
+    expect events(process.stdout()) == "ready b, ready a, ready a, ready b"
+  })
+}

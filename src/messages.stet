@@ -10,11 +10,14 @@ fn is_upload_name(name: Str) -> Bool {
   1 <= name.size <= 255 and not name.starts_with(".") and not name.has('/') and not name.has(0)
 }
 
-pub type Request = add(NewUpload) | update(NewUpload) | delete(Named)
+pub type Request = add(Addition) | update(NewUpload) | delete(Named)
 
+// Only an add has `urgent`, so on the others it's an unknown field, whatever its value.
+pub data Addition { upload: UploadName, width: Side, height: Side, urgent: Bool = false }
 pub data NewUpload { upload: UploadName, width: Side, height: Side }
 pub data Named { upload: UploadName }
 
+pub fn Addition.dimensions(self) -> Dimensions { Dimensions { width: @width, height: @height } }
 pub fn NewUpload.dimensions(self) -> Dimensions { Dimensions { width: @width, height: @height } }
 
 pub type Answer =

@@ -1,6 +1,6 @@
 test "a request adds an upload or deletes one" {
   expect parse_request(`{"do":"add","upload":"my cat.jpg","width":4,"height":3}`)
-    == :add(NewUpload { upload: "my cat.jpg", width: 4, height: 3 })
+    == :add(Addition { upload: "my cat.jpg", width: 4, height: 3 })
   expect parse_request(`{"do":"delete","upload":"a"}`) == :delete(Named { upload: "a" })
 }
 
@@ -13,6 +13,21 @@ test "an update's fields are checked as an add's are" {
     `"upload":".work","width":4,"height":3`,
   )
   expect parse_request(`{"do":"update",` + fields + `}`) fails json.Error { .. }
+}
+
+test "an add is urgent only if it says so" {
+  (field, urgent) = each(("", false), (`,"urgent":false`, false), (`,"urgent":true`, true))
+  expect parse_request(`{"do":"add","upload":"a","width":4,"height":3` + field + `}`)
+    == :add(Addition { upload: "a", width: 4, height: 3, urgent })
+}
+
+test "any other value of urgent is refused on an add, and ignored on an update or a delete" {
+  value = each("null", "0", "1", `"true"`, `""`, "[true]", `{}`)
+  fields = `"urgent":` + value + `,"upload":"a","width":4,"height":3}`
+  expect parse_request(`{"do":"add",` + fields) fails json.Error { path: "urgent", .. }
+  expect parse_request(`{"do":"update",` + fields)
+    == :update(NewUpload { upload: "a", width: 4, height: 3 })
+  expect parse_request(`{"do":"delete",` + fields) == :delete(Named { upload: "a" })
 }
 
 test "a name can't reach another folder, or the worker's own files" {

@@ -9,7 +9,7 @@ import ./records { Stamp }
 import ./schedule { Job, Limits, Schedule }
 
 // An add makes every copy afresh, and an update may keep some that its set already has.
-pub type Kind = add | update(reusable: List<MadeCopy>)
+pub type Kind = add | urgent_add | update(reusable: List<MadeCopy>)
 
 pub fn Kind.reusable(self) -> List<MadeCopy> {
   if self is :update(reusable) { reusable } else { [] }
@@ -219,7 +219,7 @@ pub fn Uploads.add(
   upload = Upload { id, name, plan, stamp, is_update: kind is :update(_), jobs, is_made }
 
   // allow(slow-guard): It looks only at this upload's few jobs.
-  @schedule.join(id, upload.first_jobs())
+  @schedule.join(id, upload.first_jobs(), is_urgent: kind is :urgent_add)
   if upload.is_update { @updates.add(id) }
   @by_id[id] = upload
   @ids[name] = id

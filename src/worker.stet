@@ -6,10 +6,12 @@ import ./folders { Folders, FoundSet, log_leftovers }
 import ./geometry { Dimensions }
 import ./held { Held }
 import ./memory { estimate }
-import ./messages { Answer, CopyFile, Failure, Named, NewUpload, Refusal, UploadName, WholeSet }
+import ./messages {
+  Addition, Answer, CopyFile, Failure, Named, NewUpload, Refusal, UploadName, WholeSet,
+}
 import ./resizer { Resizer }
 import ./schedule { Job, Schedule }
-import ./uploads { Upload, Uploads }
+import ./uploads { Kind, Upload, Uploads }
 
 pub type UpdateCount = Int where it >= 1
 
@@ -85,7 +87,9 @@ pub fn Worker.handle_line(edit self, number: Size, line: [u8]) {
   }
 
   claim before Uploads.add(_, name, _, _, kind) {
-    last messages.parse_request returned :add(new) and new.upload == name and kind is :add
+    last messages.parse_request returned :add(new)
+      and new.upload == name
+      and kind == if new.urgent { :urgent_add } else { :add }
   }
 
   claim before Held.push(_, held) {
@@ -102,7 +106,8 @@ pub fn Worker.handle_line(edit self, number: Size, line: [u8]) {
   match request {
     :add(new) if not @uploads.is_adding(new.upload) => @add(new)
     :update(new) if not @is_in_progress(new.upload) => @held.push(new)
-    :add(new) | :update(new) => @refuse(number, "{new.upload} is already in progress")
+    :add(Addition { upload, .. }) | :update(NewUpload { upload, .. }) =>
+      @refuse(number, "{upload} is already in progress")
     :delete(named) => @delete(named.upload)
   }
 }
@@ -115,9 +120,10 @@ fn Worker.refuse(edit self, line: Size, reason: Str) {
   @answers.push(:refused(Refusal { line, reason }))
 }
 
-fn Worker.add(edit self, new: NewUpload) {
+fn Worker.add(edit self, new: Addition) {
   @withdraw(new.upload)
-  @uploads.add(new.upload, new.dimensions(), @folders.stamp(new.upload)) catch e {
+  kind: Kind = if new.urgent { :urgent_add } else { :add }
+  @uploads.add(new.upload, new.dimensions(), @folders.stamp(new.upload), kind) catch e {
     @report_failure(new.upload, "{e}")
   }
 }
