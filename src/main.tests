@@ -649,7 +649,7 @@ test "seen from the runs, the budget is used to the byte, and a killed run still
   })
 }
 
-type SiteStep = send(Picture) | retract(Picture) | pause
+type SiteStep = send(Picture) | rush(Picture) | retract(Picture) | pause
 
 test "in any mix of adds and deletes, the sets on disk are those that the answers tell of" (
   steps: List<SiteStep>,
@@ -661,6 +661,10 @@ test "in any mix of adds and deletes, the sets on disk are those that the answer
       match step {
         :send(picture) => {
           process.type_text(add(picture.name, picture.width))
+          wanted.add(picture.name)
+        }
+        :rush(picture) => {
+          process.type_text(urgent(add(picture.name, picture.width)))
           wanted.add(picture.name)
         }
         :retract(picture) => {
@@ -1093,7 +1097,7 @@ test "whenever SIGTERM comes, updates stop quietly, and leave whole sets" with s
 }
 
 type Photo = a | b | c
-type Doing = adds(Photo) | updates(Photo) | deletes(Photo) | replaces(Photo) | waits
+type Doing = adds(Photo) | rushes(Photo) | updates(Photo) | deletes(Photo) | replaces(Photo) | waits
 
 test "in any mix of requests and new originals, a last update gives just the wanted copies" (
   doings: List<Doing>,
@@ -1105,6 +1109,10 @@ test "in any mix of requests and new originals, a last update gives just the wan
       match doing {
         :adds(photo) => {
           process.type_text(add(photo.name))
+          present.add(photo)
+        }
+        :rushes(photo) => {
+          process.type_text(urgent(add(photo.name)))
           present.add(photo)
         }
         :updates(photo) => process.type_text(update(photo.name))
@@ -1203,5 +1211,61 @@ test "the mark ends with its add's answer" with scenarios {
     }
 
     expect events(process.stdout()) == "ready b, ready a, ready a, ready b"
+  })
+}
+
+test "one site marks uploads urgent through six workers" with scenarios {
+  two = "large=fit:1600x1600 icon=crop:64x64"
+  a = add("a.jpg", 4000, 3000)
+  b = add("b.jpg", 3000, 4000)
+  me = add("me.jpg", 640, 480)
+  a_ready = ready("a", "large:1600x1200 icon:64x64")
+  b_ready = ready("b", "large:1200x1600 icon:64x64")
+  me_ready = ready("me", "large:640x480 icon:64x64")
+  with_site(() => {
+    for name in ["a", "b", "c", "d", "me", "big"] { scenarios.write_file("in/{name}.jpg", name) }
+    scenarios.write_file("in/bad.jpg", "broken")
+    expect_answers("--memory 1G", two, [a, b, urgent(me)], [me_ready, a_ready, b_ready])
+    expect_answers(
+      "--memory 1G",
+      "{two} medium=fit:800x800 small=fit:400x400",
+      [update("a.jpg", 4000, 3000), urgent(update("b.jpg", 3000, 4000)), urgent(me)],
+      [
+        ready("me", "large:640x480 medium:640x480 small:400x300 icon:64x64"),
+        ready("a", "large:1600x1200 medium:800x600 small:400x300 icon:64x64", "large icon"),
+        ready("b", "large:1200x1600 medium:600x800 small:300x400 icon:64x64", "large icon"),
+      ],
+    )
+    expect_answers(
+      "--memory 1G",
+      two,
+      [a, urgent(b), urgent(add("c.jpg", 2000, 2000), "false"), urgent(add("d.jpg", 1920, 1080))],
+      [
+        b_ready,
+        ready("d", "large:1600x900 icon:64x64"),
+        a_ready,
+        ready("c", "large:1600x1600 icon:64x64"),
+      ],
+    )
+
+    refusal = `{"event":"refused","line":3,"reason":"b.jpg is already in progress"}` + "\n"
+    expect_answers("--memory 1G", two, [a, b, urgent(b)], [refusal, a_ready, b_ready])
+    expect_answers(
+      "--memory 1G",
+      two,
+      [a, urgent(me), urgent(delete("me.jpg"), `"yes"`), me],
+      [`{"event":"deleted","upload":"me.jpg"}` + "\n", a_ready, me_ready],
+    )
+    expect_answers(
+      "--memory 1G",
+      two,
+      [a, urgent(add("big.jpg", 40000, 9000)), urgent(add("bad.jpg", 800, 600)), urgent(me)],
+      [
+        failed("big", "a copy needs 1459081216 bytes, and the budget is 1073741824"),
+        failed("bad", "large.jpg: the resizer exited with 3"),
+        me_ready,
+        a_ready,
+      ],
+    )
   })
 }
