@@ -50,6 +50,10 @@ pub spec fn Schedule.has_waiting(self, job: Job) -> Bool {
   any place in @line { place.ready.has(job) }
 }
 
+pub spec fn Schedule.is_urgent(self, upload: Int) -> Bool {
+  any place in @line { place.upload == upload and place.is_urgent }
+}
+
 pub spec fn Schedule.is_all_before(self, upload: Int) -> Bool {
   every place in @line { place.upload < upload }
 }
@@ -70,13 +74,16 @@ pub fn Schedule.join(edit self, upload: Int, ready: [Job], is_urgent: Bool = fal
   if is_urgent { @urgent_count += 1 }
 }
 
-// Adds a job whose source has just been made. Its upload keeps its place and its count.
+// Adds a job whose source has just been made. Its upload keeps its place, its count and its
+// urgency.
 pub fn Schedule.offer(edit self, job: Job) {
   require job.bytes <= @limits.budget
   proved require not @has_waiting(job) and not @running.has(job)
   claim @line.size == (old @line).size and @running == old @running
   claim every at, place in old @line {
-    @line[at].upload == place.upload and @line[at].overtaken == place.overtaken
+    @line[at].upload == place.upload
+      and @line[at].overtaken == place.overtaken
+      and @line[at].is_urgent == place.is_urgent
   }
 
   // The job joins the waiting ones, and they all stay.
@@ -124,6 +131,21 @@ pub fn Schedule.start_next(edit self) -> Job? {
     }
   }
 
+  // A job starts whenever one may, and it's the first that fits of the upload whose turn it is.
+  claim (result is none) == every at in 0..(old @line).size { not (old self).may_start(at) }
+  claim if result is some(job) {
+    any at, place in old @line {
+      (old self).has_turn(at) and (old self).is_first_to_fit(job, place.ready)
+    }
+  }
+
+  // While no upload is urgent, no job starts ahead of an earlier upload's that fits.
+  claim if result is some(job) and every place in old @line { not place.is_urgent } {
+    every place in old @line {
+      place.upload >= job.upload or every other in place.ready { not (old self).fits(other) }
+    }
+  }
+
   // The worker never stands idle while an upload waits.
   claim if (old @running).is_empty() and any place in old @line { place.is_waiting() } {
     result is not none
@@ -136,9 +158,40 @@ pub fn Schedule.start_next(edit self) -> Job? {
   started
 }
 
+spec fn Schedule.fits(self, job: Job) -> Bool {
+  @running.size < @limits.max_jobs
+    and @running.sum(each => each.bytes) + job.bytes <= @limits.budget
+}
+
+spec fn Schedule.is_first_to_fit(self, job: Job, jobs: [Job]) -> Bool {
+  @fits(job) and any index, each in jobs {
+    each == job and every earlier in 0..index { not @fits(jobs[earlier]) }
+  }
+}
+
+// The upload at this position has a job that fits, and would overtake nobody too often.
+spec fn Schedule.may_start(self, at: Int) -> Bool {
+  @line.get(at) is some(place)
+    and (any job in place.ready { @fits(job) })
+    and every earlier in 0..at {
+      @line[earlier].ready.size == 0 or @line[earlier].overtaken < @limits.max_overtakes
+    }
+}
+
+// Of the uploads that may start a job, the urgent go before the others, and each kind goes in
+// order.
+spec fn Schedule.has_turn(self, at: Int) -> Bool {
+  @may_start(at) and @line.get(at) is some(place) and every other, rival in @line {
+    if @may_start(other) {
+      if place.is_urgent == rival.is_urgent { at <= other } else { place.is_urgent }
+    }
+  }
+}
+
 spec fn counts_overtakes(before: [Place], after: [Place], started: Int) -> Bool {
   after.size == before.size and every at, place in before {
     after[at].upload == place.upload
+      and after[at].is_urgent == place.is_urgent
       and after[at].overtaken
         == place.overtaken + if at < started and place.ready.size > 0 { 1 } else { 0 }
   }

@@ -195,6 +195,7 @@ pub fn Uploads.add(
       and every at, step in planned.steps { upload.has_copy(at) == step.is_kept }
   }
 
+  claim if succeeds { @schedule.is_urgent(old @next_id) == (kind is :urgent_add) }
   claim every other: Int {
     other == old @next_id or @by_id.get(other) == (old @by_id).get(other)
   }
