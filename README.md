@@ -33,7 +33,7 @@ icon: 64x64 from 200x200+0+0 of square, 16953600 bytes
 ```
 
 ## Requests and answers
-The worker reads requests from standard input and prints answers as they come, each a line of JSON. A request is an `add`, as above, an `update` with the same fields, or `{"do":"delete","upload":"noise.ppm"}`.
+The worker reads requests from standard input and prints answers as they come, each a line of JSON. A request is an `add`, as above, which may be [urgent](#when-someone-is-waiting), an `update` with the same fields, or `{"do":"delete","upload":"noise.ppm"}`.
 
 | An answer's `event` | What it means |
 |-|-|
@@ -44,6 +44,19 @@ The worker reads requests from standard input and prints answers as they come, e
 | `refused` | The request on this `line` changed nothing, for a `reason`. |
 
 When its input ends, the worker finishes what it has and exits with 0, even if some uploads failed. It exits with 1 if it can't go on, and with 2 for a bad command line. Ctrl-C or SIGTERM stops its runs. The queue isn't saved, so after a restart, send again each upload's last request if it had no answer.
+
+## When someone is waiting
+Mark an add as urgent if someone is watching for it, as for a new profile picture:
+
+```json
+{"do":"add","upload":"me.jpg","width":640,"height":480,"urgent":true}
+```
+- **It goes first.** Each of its jobs is preferred to those of ordinary adds and of updates, even earlier ones. Urgent uploads keep the usual order among themselves, and so do the others. Its copies and its answer are the same as without the mark.
+- **Only so many get past a backlog.** Each urgent job counts toward the `--overtakes` of every earlier upload that's waiting, and none passes an upload that has reached that limit. With the default of 20 and four sizes, at most five urgent uploads pass a waiting import, and **the next one waits behind what's left of it.** With `--overtakes 0`, none passes.
+- **To let more pass,** set `--overtakes` to at least the number of sizes times the urgent uploads that you expect during an import. Small pictures may then pass a giant one that often too. Or send the import a few uploads at a time, as their answers come, since each upload has its own count.
+- **It still needs a slot and memory.** No run is stopped for it, and while no urgent job fits in the free memory, others may start. So a very large urgent upload may wait for all the earlier ones.
+- **The mark is for one add.** An urgent add of a name whose add is in progress is refused, and doesn't hurry that one. To do that, delete the upload and add it again, which also removes any earlier set. A later request doesn't inherit the mark.
+- **`urgent` is `true` or `false`,** and `false` if it's left out. An add with any other value is refused. On an update or a delete it's ignored.
 
 ## When the sizes change
 Start the worker with the new sizes, and send an `update` for each upload. It makes just the copies that the published set lacks, and drops those that are no longer wanted.
@@ -69,7 +82,7 @@ echo '{"do":"update","upload":"noise.ppm","width":1200,"height":800}' |
 | `--memory` | | The budget for the estimates of all running jobs |
 | `--overhead` | 16M | A job's estimate, apart from its pixels |
 | `--bytes-per-pixel` | 4 | What each pixel of its whole source, and of its copy, adds to that |
-| `--overtakes` | 20 | How many jobs of later uploads may start ahead of a waiting upload. After that, memory is saved up for it |
+| `--overtakes` | 20 | How many jobs of later uploads, urgent or not, may start ahead of a waiting upload. After that, memory is saved up for it |
 | `--jobs` | 4 | How many jobs may run at once |
 | `--updates` | 4 | How many updates may be under way at once |
 | `--timeout` | 1m | How long a run may take |
@@ -86,7 +99,9 @@ The proofs take the word of Stet's library for what a file call did, and for whe
 
 **Sources.** Every size is planned, fits its box and is no enlargement. A copy's source is the original or an earlier copy. It shows all of the copy's part of the picture, and what's cut from it has at least the copy's width and height. A copy whose cut was widened is only ever used whole. Each run is given its own step of the plan, and starts only once its source has been made or kept. The proof stops where that step is written out as the resizer's arguments.
 
-**Overtaking.** Whenever runs are started, every copy that's still needed and whose source exists is waiting or running. A waiting job stays until it starts or its upload ends. Each job that starts is counted against every earlier upload that's waiting, and no count passes `--overtakes`. When nothing is running and an upload is waiting, the schedule picks a job.
+**Overtaking.** Whenever runs are started, every copy that's still needed and whose source exists is waiting or running. A waiting job stays until it starts or its upload ends. Each job that starts, urgent or not, is counted against every earlier upload that's waiting, and no count passes `--overtakes`. When nothing is running and an upload is waiting, the schedule picks a job.
+
+**Urgency.** An upload joins the line as urgent just if its request was parsed as an urgent add, and stays as it joined. An upload may start a job if there's a free slot, the job fits in the free memory, and no earlier upload that's waiting has reached `--overtakes`. Of those that may, the schedule picks the earliest urgent one, or else the earliest, and takes its first job that fits. It picks none only if none may. An add's plan doesn't depend on the mark. That its files and its printed answer don't either is only tested.
 
 **Announcing.** A set is published only after each of its runs has exited with 0 and left nothing running, and while none of its jobs is running. Publishing moves nothing until each copy has been seen as a file that's neither empty nor a link, and the drafts have been synced. `ready` is answered only after they've been durably moved to the upload's name. The exception is an update that keeps every copy and counted no other file, which only syncs `--out`. The proof stops at the answer, before it's printed.
 
@@ -112,4 +127,4 @@ The proofs take the word of Stet's library for what a file call did, and for whe
 - That drafts which can't be removed hold up no other upload, and keep no deleted set on the site.
 - That SIGKILL on the worker ends its runs, and that a process which lives on anyway can't write into the next worker's sets.
 
-The scripts in test/ use real processes and pictures, a backlog of 10,000 uploads and one of 100,000 updates.
+The scripts in test/ use real processes and pictures, backlogs of 10,000 uploads with and without urgent ones behind them, and one of 100,000 updates.
