@@ -12,6 +12,9 @@ import ./schedule { Job, Limits, Schedule }
 pub type Kind = add | urgent_add | update(reusable: List<MadeCopy>)
 
 pub fn Kind.reusable(self) -> List<MadeCopy> {
+  // So an urgent add has the same plan as an ordinary one.
+  claim if self is :add | :urgent_add { result.is_empty() }
+
   if self is :update(reusable) { reusable } else { [] }
 }
 
