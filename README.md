@@ -93,21 +93,23 @@ The budget is on estimates, and not on what a resizer really uses, so measure yo
 It's run with no shell, as `PROGRAM SOURCE TARGET WxH+X+Y WxH`. It has to cut the first rectangle out of SOURCE, scale that to exactly the second size, write TARGET and exit with 0. For an image tool of your choice, write a short script that passes those on. The paths hold the upload's name, so if the tool gives a meaning to such marks as `%` or `[`, keep them out of names.
 
 ## What's proved
-The proofs take the word of Stet's library for what a file call did, and for when a process is gone. It's wrong about that if a run's watcher is killed, as NOTES.md explains.
+The proofs take a request's word for an upload's dimensions, since the worker never opens a picture. They take the word of Stet's library for what a file call did, and for when a process is gone. The library is wrong about that if someone kills the stet-exec process that watches a run, as NOTES.md explains.
 
-**The budget.** The schedule never admits jobs whose estimates add up to more than `--memory`, or more jobs than `--jobs`. Each run of the resizer is of one job that it has just admitted, and that job's bytes are the estimate above for its copy. They're freed only when the run is reported gone, or if it was never started. An upload is turned away for its size just if one of its jobs exceeds the whole budget, and a kept copy has no job.
+A *job* is the making of one copy, and a *run* is the resizer doing that job. The *schedule* picks which job starts next. A job is *waiting*, and so is its upload, while it lacks only memory, a free slot among `--jobs`, or its turn. An upload's copies are *drafts*, in `.work` under `--out`, until the whole set is published.
 
-**Sources.** Every size is planned, fits its box and is no enlargement. A copy's source is the original or an earlier copy. It shows all of the copy's part of the picture, and what's cut from it has at least the copy's width and height. A copy whose cut was widened is only ever used whole. Each run is given its own step of the plan, and starts only once its source has been made or kept. The proof stops where that step is written out as the resizer's arguments.
+**The budget.** The estimates of running jobs never add up to more than `--memory`, and no more than `--jobs` run at once. Every run is counted, at the estimate under [Options](#options), until it's gone. An upload is turned away for its size if, and only if, one of its jobs exceeds the whole budget. A kept copy has no job.
 
-**Overtaking.** Whenever runs are started, every copy that's still needed and whose source exists is waiting or running. A waiting job stays until it starts or its upload ends. Each job that starts, urgent or not, is counted against every earlier upload that's waiting, and no count passes `--overtakes`. When nothing is running and an upload is waiting, the schedule picks a job.
+**Sources.** Every size is planned, fits its box and is no enlargement. A copy's source is the original or another copy. The source shows all of the copy's part of the picture, and what's cut from it has at least the copy's width and height. If a cut had to be widened to whole pixels, that copy is only ever used whole. A run starts only once its source has been made or kept. Writing its part of the plan out as the resizer's arguments is only tested.
 
-**Urgency.** An upload joins the line as urgent just if its request was parsed as an urgent add, and stays as it joined. An upload may start a job if there's a free slot, the job fits in the free memory, and no earlier upload that's waiting has reached `--overtakes`. Of those that may, the schedule picks the earliest urgent one, or else the earliest, and takes its first job that fits. It picks none only if none may. An add's plan doesn't depend on the mark. That its files and its printed answer don't either is only tested.
+**Overtaking.** Each job that starts, urgent or not, is counted against every earlier upload that's waiting, and no count passes `--overtakes`. No job is lost: once its source exists, it waits until it starts or its upload ends. When nothing is running and an upload is waiting, the schedule picks a job.
 
-**Announcing.** A set is published only after each of its runs has exited with 0 and left nothing running, and while none of its jobs is running. Publishing moves nothing until each copy has been seen as a file that's neither empty nor a link, and the drafts have been synced. `ready` is answered only after they've been durably moved to the upload's name. The exception is an update that keeps every copy and counted no other file, which only syncs `--out`. The proof stops at the answer, before it's printed.
+**Urgency.** An upload is urgent if, and only if, its request was read as an urgent add, and that never changes. An upload may start a job if there's a free slot, the job fits in the free memory, and no earlier upload that's waiting has reached `--overtakes`. Of the uploads that may, the schedule picks the earliest urgent one, or else the earliest, and takes its first job that fits. It picks none only if none may. So an urgent upload can still wait behind a whole import, if urgent or ordinary jobs have used up the import's `--overtakes`. An add's plan is the same with or without the mark. That its files and its answer are the same is only tested.
 
-**Deleting.** Each line that's parsed as a delete is carried out, and no other line deletes anything. A delete ends its upload, held or not, tells each of its runs to stop, and keeps the other uploads that are under way. Only an upload in progress has runs started or is announced, and only another add or update brings its name back. The answer is `deleted` only if its published set is gone, and so is all that was listed in its folder in `.work`, apart from the drafts of runs that aren't gone yet. That those go later is only tested.
+**Announcing.** A set is published only after all of its runs have exited with 0 and left nothing running. Nothing is moved until each copy has been seen as a file that's neither empty nor a link, and the drafts have been synced to disk. `ready` is answered only after they've been durably moved to the upload's name. The exception is an update with nothing to make or drop, which need only sync `--out`. The answer names the upload and has one entry for each size. The file names and dimensions in those entries, and the `kept` list, are only tested.
 
-**Updates.** An update keeps a copy only if the record that it read has it with the wanted name, part and dimensions, for the request's dimensions, and for the length and time that it has just seen of the original. It starts no run, and moves no set, unless the original was unchanged at the last look. It begins only while fewer than `--updates` are under way, and only if no update has been held longer. Writing and reading the record, finding a file's length and time, looking over the set's files and carrying the kept ones into the new set are only tested.
+**Deleting.** Each line that's read as a delete is carried out, and no other line is taken for one. A delete ends its upload, even a held update, and tells each of its runs to stop. Nothing more is started or announced for that name until another add or update. The answer is `deleted` only if the published set is gone, and so are the name's drafts, apart from those of runs that are still ending. Other uploads that are under way stay in progress. It's only tested that those last drafts go later, and that no request removes another upload's files or stops its runs.
+
+**Updates.** An update keeps a copy only if the set's record has it with the wanted name, part and dimensions. The record must also match the request's dimensions, and the original's length and time as the update begins. Before it starts a run or replaces the set, the update looks at the original again, and goes on only if those haven't changed. It notices no change in an original that the worker can't look at, such as a link out of `--originals`. An update begins only while fewer than `--updates` are under way, and only if no other has been held longer. Writing and reading the record, finding a file's length and time, looking over the set's files and carrying the kept ones into the new set are only tested.
 
 **Originals.** The worker starts only if neither of `--originals` and `--out` lies in the other, and each run's target is a path below `--out`. That goes by the paths, so it doesn't cover an original that's a link into `--out`, or a resizer that writes elsewhere.
 
