@@ -1,5 +1,31 @@
 # Reviews
 
+## 2027-01-07, second review, at f24290f
+**No bug found.** This one looked where the review below didn't. It found more gaps for the owner, and that review's six still stand.
+
+### What was tried
+All of it was on the built program, with real processes.
+- **Disks:** over 3,000 adds, updates and deletes in which strace made one file call fail, made it fail from then on, or killed the worker there. That was done with and without folder swaps and hard links. No set was ever mixed or partial, and each `ready` and `deleted` was true.
+- **The command line:** folders written with `.`, `..`, links, a leading `-` or bytes that aren't UTF-8; overlaps hidden by links; extreme numbers; 1,000 sizes; `--jobs 500`.
+- **Streams:** requests from a file, a terminal and a socket; CRLF, a byte order mark and no last newline; closed or full streams; answers and errors that nobody reads.
+- **Signals:** sent to the worker and all of its runs at once; ignored by its parent; a worker paused past `--timeout`; 100 restarts straight after SIGKILL.
+- **Resizers** that read their input, print 200 MB, signal their own group, or are replaced while in use.
+- **Copies:** 30 uploads through 40 changes of sizes, with a resizer that follows which part of the original each copy really shows. 1,228 names with odd characters, and copies' names of 255 bytes.
+- **Long use:** about 28,000 requests with timeouts and cancels, with no growth in memory or open files. Backlogs of 300,000 adds, urgent and not, took 304 MB and at worst ran at a third of the usual rate.
+
+A power cut, a real NFS disk and a worker that isn't root weren't tried.
+
+### For the owner to decide
+Each of these was seen, and the worst come first. The disk errors in 1 and 2 came from strace.
+
+1. **A failed update can take the earlier set off the site.** On a disk that can't swap folders, let two renames in a row fail, as in a short outage: the one that moves the new set in, and the one that puts the earlier set back. The answer is `failed`, and doesn't say that the set is gone. The earlier set is still whole in `.work`, but isn't put back when the disk recovers, and the worker removes it as it exits. Another update answers `it has no set to update`. A second add of a name loses its set in the same way. README.md says, with no exception, that the earlier set stays if an update fails, and the owner has accepted this loss only for a crash. Is it acceptable here too?
+2. **Nothing can be deleted while the disk is full.** A delete first has to create a folder. When that fails for lack of space, each try answers `not_deleted`, and the whole set stays on the site. The answer is true, but a site can't free space by deleting uploads.
+3. **NOTES.md's advice for a restart can bring a deleted upload back.** Send an add, and delete it while it runs. The add never gets an answer, so a site that "sends again each request that had no answer" adds it again, and the set is published if the original is still there. The review below found the opposite fault in README.md's advice, so neither is safe alone. Sending each upload's last request that wasn't refused, if it had no answer, would cover both.
+4. **An upload replaces whatever has its name in `--out`.** With one worker on `out/avatars` and another on `out`, both start, and adding an upload named `avatars` to the second removes all of the first one's sets, with a plain `ready`. `--help` says that nothing else may write to `--out`, but README.md doesn't.
+5. **Held updates are overtaken without limit.** With `--overtakes 0`, send 12 updates that each need a run, and then 300 adds. Four updates end first, and the other eight come after nearly all of the adds. NOTES.md doesn't count a held update as waiting, but its rule 10 could be read to promise that.
+6. **A small crop can be squeezed by an eighth.** For 4000x650 with `s=fit:100x100` and `i=crop:16x16`, the icon is made from 18x16 pixels of `s`. NOTES.md says that a cut is widened, but not that this changes the shape. In the trial above, crops of 32 pixels and more were off by about 3% at most.
+7. **An update doesn't keep a set's permissions.** Add with umask 022, and then drop a size by an update with umask 077, as from an administrator's shell. The set's folder goes from 755 to 700, so a web server with its own user would lose even the kept copies.
+
 ## 2027-01-07, at 71a8060
 **No bug found.** Some gaps could hurt a user, and are listed below for the owner.
 
