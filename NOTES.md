@@ -1,9 +1,7 @@
 # Notes
 
 ## Open questions
-These are the answers that the program goes by until the owner says otherwise.
-
-- **May an urgent upload pass one that has already been overtaken `--overtakes` times?** No. The ticket prefers urgent jobs without exception, but it doesn't lift rule 3, so that rule wins where they clash. Each urgent job overtakes every earlier upload that's waiting, and so counts against a whole import at once. With the default of 20 and four sizes, five urgent uploads pass an import, and the sixth waits behind what's left of it. A higher `--overtakes` lets more pass, but also lets more small pictures pass a giant one. The alternatives are a separate limit for urgent jobs, or not counting them, which would let them starve the others.
+None.
 
 ## Rules that must always hold
 1. The estimated memory of running jobs never exceeds the budget. A run that's being killed counts until it's gone.
@@ -65,3 +63,5 @@ These are the answers that the program goes by until the owner says otherwise.
 - **What if the system is briefly out of processes or open files?** The worker exits with 1, as for any resizer that can't be started.
 - **What if a crash loses a set in the middle of an update, on a disk that can't swap folders?** Sending the update again doesn't mend it, since an update never creates a set. It answers `it has no set to update`, and the site has to add the upload.
 - **What if an original is a link that leads out of `--originals`?** The worker may read nothing there, so it can't see that file's length or time, and logs that at most once an hour. An update then keeps nothing, and doesn't notice a change while it's under way. The same goes for any original that the worker can't look at.
+- **May an urgent upload pass one that has already been overtaken `--overtakes` times?** No. Rule 3 holds for urgent jobs too, and they have no limit of their own.
+- **What about the other gaps in REVIEWS.md?** Those that the rules above don't close are accepted limits.
