@@ -904,10 +904,14 @@ fn failed(name: Str, reason: Str) -> Text {
   "\{\"event\":\"failed\",\"upload\":\"{name}.jpg\",\"reason\":\"{reason}\"}\n"
 }
 
-fn expect_answers(options: Str, sizes: Str, requests: [Text], answers: [Text]) {
+fn line_with(options: Str, sizes: Str) -> Text {
   size_options = sizes.words().map(size => "--size {size}").join(" ")
-  line = "work --originals in --out out --resizer resize --jobs 1 {options} {size_options}"
-  expect run_command(line, input: requests.join("")) == CommandResult { stdout: answers.join("") }
+  "work --originals in --out out --resizer resize --jobs 1 {options} {size_options}"
+}
+
+fn expect_answers(options: Str, sizes: Str, requests: [Text], answers: [Text]) {
+  expect run_command(line_with(options, sizes), input: requests.join(""))
+    == CommandResult { stdout: answers.join("") }
 }
 
 test "one site's sets follow its sizes through eight workers" with scenarios {
@@ -1266,6 +1270,63 @@ test "one site marks uploads urgent through six workers" with scenarios {
         me_ready,
         a_ready,
       ],
+    )
+  })
+}
+
+const crops = "wide=crop:300x100 tall=crop:100x300"
+const changed_in_add = "its original changed during the add"
+
+// Like expect_answers, but an original is replaced in the middle of the first run.
+fn expect_answers_if_replaced(name: Str, sizes: Str, requests: [Text], answers: [Text]) {
+  process = start_command(line_with("--memory 1G", sizes))
+  process.type_text(requests.join(""))
+  process.close_input()
+  wait(0.5s)
+  scenarios.write_file("in/{name}", "{read_file("in/{name}") else ""} replaced")
+  expect process.wait_for_exit(1m) == 0 and process.stdout() == answers.join("")
+}
+
+test "an add whose original is replaced fails, leaves any earlier set and can be sent again"
+    with scenarios {
+  me = add("me.jpg", 4000, 3000)
+  again = update("me.jpg", 4000, 3000)
+  both = "wide:300x100 tall:100x300"
+  with_site(() => {
+    scenarios.write_file("in/me.jpg", "me")
+    expect_answers_if_replaced("me.jpg", crops, [me], [failed("me", changed_in_add)])
+    expect_answers("--memory 1G", crops, [again], [failed("me", "it has no set to update")])
+    expect_answers("--memory 1G", crops, [me], [ready("me", both)])
+
+    large = "large=fit:1600x1600"
+    expect_answers_if_replaced("me.jpg", large, [urgent(me)], [failed("me", changed_in_add)])
+    expect files_in_out() == "me.jpg/tall.jpg me.jpg/wide.jpg"
+    expect_answers("--memory 1G", crops, [again], [ready("me", both, "")])
+  })
+}
+
+test "a waiting add fails without a run if its original is replaced or appears" with scenarios {
+  was_there = each(true, false)
+  with_site(() => {
+    for name in ["a", "c"] { scenarios.write_file("in/{name}.jpg", name) }
+    if was_there { scenarios.write_file("in/b.jpg", "b") }
+    expect_answers_if_replaced(
+      "b.jpg",
+      "large=fit:1600x1600",
+      [add("a.jpg", 4000, 3000), add("b.jpg", 4000, 3000), add("c.jpg", 640, 480)],
+      [ready("a", "large:1600x1200"), failed("b", changed_in_add), ready("c", "large:640x480")],
+    )
+    expect Exec.calls.count(is_run) == 2
+  })
+}
+
+test "an original that's missing throughout shows up as a failed run" with scenarios {
+  with_site(() => {
+    expect_answers(
+      "--memory 1G",
+      "large=fit:1600x1600",
+      [add("none.jpg", 4000, 3000)],
+      [failed("none", "large.jpg: the resizer exited with 1")],
     )
   })
 }
