@@ -125,7 +125,7 @@ pub spec fn is_unchanged(upload: Upload) -> Bool {
 // An update can't go on once its original has changed, since its kept copies are of the earlier
 // one.
 pub fn Folders.check_original(self, upload: Upload) {
-  claim if succeeds and upload.is_update { is_unchanged(upload) }
+  claim if succeeds { is_unchanged(upload) }
 
   if upload.is_update and @stamp(upload.name) != upload.stamp { fail OriginalChanged {} }
 }
@@ -262,7 +262,7 @@ spec fn Folders.is_whole(self, upload: Upload) -> Bool {
 }
 
 spec fn may_replace(upload: Upload) -> Bool {
-  not upload.is_update or (is_unchanged(upload) and Folders.check_set(_, upload.name) returned _)
+  is_unchanged(upload) and (not upload.is_update or Folders.check_set(_, upload.name) returned _)
 }
 
 spec fn Folders.is_publishing(self, from: Path, to: Path, upload: Upload) -> Bool {
@@ -283,7 +283,7 @@ pub fn Folders.publish(self, upload: Upload) {
   claim before io.rename(_, _, _) { @is_whole(upload) }
   claim before io.swap(_, _, _) { @is_whole(upload) }
 
-  // Nor is an update's set moved if its original has changed, or if it would replace none.
+  // Nor is it moved if its original has changed, or if it's an update's and would replace none.
   claim before io.rename(_, _, _) { may_replace(upload) }
   claim before io.swap(_, _, _) { may_replace(upload) }
 

@@ -92,6 +92,11 @@ pub fn Worker.handle_line(edit self, number: Size, line: [u8]) {
       and kind == if new.urgent { :urgent_add } else { :add }
   }
 
+  // An add's original is judged by how it is as the add is read.
+  claim before Uploads.add(_, name, _, stamped, _) {
+    last Folders.stamp(_, name) returned current and current == stamped
+  }
+
   claim before Held.push(_, held) {
     last messages.parse_request returned :update(new) and new == held
   }
@@ -287,11 +292,10 @@ fn Worker.start_next_run(edit self) -> Bool {
     }
   }
 
-  // No run of an update starts once its original has been seen to change.
+  // No run starts once its upload's original has been seen to change.
   claim before Resizer.start(_, _, _, _) {
     any Uploads.start_next(queue) returned some(job) {
-      queue.by_id.get(job.upload) is some(upload)
-        and (not upload.is_update or folders.is_unchanged(upload))
+      queue.by_id.get(job.upload) is some(upload) and folders.is_unchanged(upload)
     }
   }
 
@@ -384,6 +388,9 @@ fn Worker.accept_copy(edit self, upload: Upload, job: Job) {
   claim if (old @uploads).has_lost_no_job_but(job) {
     @uploads.has_lost_no_job_but(job) and (fails or @uploads.has_lost_no_job())
   }
+
+  // A copy counts only if its original was still unchanged after its run.
+  claim before Uploads.mark_made(_, _) { folders.is_unchanged(upload) }
 
   // An upload is announced only after its set has been published.
   claim before Worker.announce(_, announced) { Folders.publish(_, announced) returned _ }
