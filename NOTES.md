@@ -16,9 +16,12 @@ None.
 10. Every rule that holds for an add holds for an update.
 11. An urgent upload gets the same copies and the same answer as an ordinary one.
 12. While no upload is urgent, the job that starts is the first in line that fits, as far as rule 3 allows.
+13. An announced set is all of one original, the one that was there when it was begun, as far as length and time can tell.
 
 ## Other rules
-- The dimensions in a request are trusted. The worker never opens a picture, so a missing original shows up as a failed run.
+- The dimensions in a request are trusted. The worker never opens a picture, so an original that's missing throughout shows up as a failed run.
+- A set is begun when its add is read, or when its update stops being held.
+- An add or an update fails if its original's length or time changes after that, or if the original comes or goes. That's looked at before each run, after each that ends well, and just before the set is published. So a run that fails gives its own reason, even if the original changed while it ran.
 - An upload's name is one file name of up to 255 bytes that doesn't begin with a dot. Its file's name is its UTF-8, so a name with half a surrogate pair is refused. A size's name has only lower-case letters, digits, `-` and `_`.
 - A copy's file has its size's name and its original's extension. If those come to more than 255 bytes, the upload fails.
 - Any other file that a resizer leaves beside its target is published with the set.
@@ -36,8 +39,6 @@ None.
 - Blank lines and unknown fields in requests are ignored.
 
 ### Updates
-- A set is begun when its add is read, or when its update stops being held. If the original has changed by the end of an add, the add is still announced, and the next update keeps nothing.
-- An update fails if its original's length or time changes, or if the original comes or goes. That's looked at before and after each run, and just before the set is replaced.
 - A kept crop that was widened is still only used whole. A copy that isn't kept is never a source, not even for the same size under a new name.
 - A kept copy that a new one is made from is copied, and gets a new modification time. The others are hard links to the earlier files, if the disk has those.
 - Only a folder is a set. The record replaces any file that a resizer leaves under its name.
@@ -62,6 +63,6 @@ None.
 - **Should `deleted` wait for a run that's being stopped?** No, so that run's drafts outlast the answer, normally by 2 seconds at most. If they then can't be removed, only the log says so. Waiting would also hold up a new upload of that name.
 - **What if the system is briefly out of processes or open files?** The worker exits with 1, as for any resizer that can't be started.
 - **What if a crash loses a set in the middle of an update, on a disk that can't swap folders?** Sending the update again doesn't mend it, since an update never creates a set. It answers `it has no set to update`, and the site has to add the upload.
-- **What if an original is a link that leads out of `--originals`?** The worker may read nothing there, so it can't see that file's length or time, and logs that at most once an hour. An update then keeps nothing, and doesn't notice a change while it's under way. The same goes for any original that the worker can't look at.
+- **What if an original is a link that leads out of `--originals`?** The worker may read nothing there, so it can't see that file's length or time, and logs that at most once an hour. An update then keeps nothing, and neither it nor an add notices a change while it's under way. The same goes for any original that the worker can't look at.
 - **May an urgent upload pass one that has already been overtaken `--overtakes` times?** No. Rule 3 holds for urgent jobs too, and they have no limit of their own.
 - **What about the other gaps in REVIEWS.md?** Those that the rules above don't close are accepted limits.

@@ -43,6 +43,8 @@ The worker reads requests from standard input and prints answers as they come, e
 | `not_deleted` | The work is canceled, but copies may remain, for a `reason`. Send the delete again. |
 | `refused` | The request on this `line` changed nothing, for a `reason`. |
 
+**If an original is replaced** between the reading of its add and the answer, the add fails with `its original changed during the add`. Nothing is published, and any earlier set stays. Add it again, with the new dimensions. The worker goes by the original's length and modification time, so it misses a change that keeps both, and any change behind a link out of `--originals`.
+
 When its input ends, the worker finishes what it has and exits with 0, even if some uploads failed. It exits with 1 if it can't go on, and with 2 for a bad command line. Ctrl-C or SIGTERM stops its runs. The queue isn't saved, so after a restart, send again each upload's last request if it had no answer.
 
 ## When someone is waiting
@@ -109,7 +111,9 @@ A *job* is the making of one copy, and a *run* is the resizer doing that job. Th
 
 **Deleting.** Each line that's read as a delete is carried out, and no other line is taken for one. A delete ends its upload, even a held update, and tells each of its runs to stop. Nothing more is started or announced for that name until another add or update. The answer is `deleted` only if the published set is gone, and so are the name's drafts, apart from those of runs that are still ending. Other uploads that are under way stay in progress. It's only tested that those last drafts go later, and that no request removes another upload's files or stops its runs.
 
-**Updates.** An update keeps a copy only if the set's record has it with the wanted name, part and dimensions. The record must also match the request's dimensions, and the original's length and time as the update begins. Before it starts a run or replaces the set, the update looks at the original again, and goes on only if those haven't changed. It notices no change in an original that the worker can't look at, such as a link out of `--originals`. An update begins only while fewer than `--updates` are under way, and only if no other has been held longer. Writing and reading the record, finding a file's length and time, looking over the set's files and carrying the kept ones into the new set are only tested.
+**One original.** An original's length and time are noted as its add is read, or as its update begins. Before the worker starts a run, counts a copy as made or publishes the set, it looks again, and goes on only if those haven't changed. It notices no change in an original that it can't look at, such as a link out of `--originals`. Finding a file's length and time, and the reason in the answer, are only tested.
+
+**Updates.** An update keeps a copy only if the set's record has it with the wanted name, part and dimensions. The record must also match the request's dimensions, and the original's length and time as the update begins. An update begins only while fewer than `--updates` are under way, and only if no other has been held longer. Writing and reading the record, looking over the set's files and carrying the kept ones into the new set are only tested.
 
 **Originals.** The worker starts only if neither of `--originals` and `--out` lies in the other, and each run's target is a path below `--out`. That goes by the paths, so it doesn't cover an original that's a link into `--out`, or a resizer that writes elsewhere.
 

@@ -65,10 +65,12 @@ pub NoSet is Shown {
   fn text(self) -> Text { "it has no set to update" }
 }
 
-pub data OriginalChanged {}
+pub data OriginalChanged { is_update: Bool }
 
 pub OriginalChanged is Shown {
-  fn text(self) -> Text { "its original changed during the update" }
+  fn text(self) -> Text {
+    "its original changed during the {if @is_update { "update" } else { "add" }}"
+  }
 }
 
 // A copy keeps its original's extension, which tells most resizers what format to write.
@@ -122,12 +124,12 @@ pub spec fn is_unchanged(upload: Upload) -> Bool {
   last Folders.stamp(_, name) returned seen and name == upload.name and seen == upload.stamp
 }
 
-// An update can't go on once its original has changed, since its kept copies are of the earlier
-// one.
+// An upload can't go on once its original has changed, since its dimensions, and any copies that it
+// has, are of the earlier one.
 pub fn Folders.check_original(self, upload: Upload) {
   claim if succeeds { is_unchanged(upload) }
 
-  if upload.is_update and @stamp(upload.name) != upload.stamp { fail OriginalChanged {} }
+  if @stamp(upload.name) != upload.stamp { fail OriginalChanged { is_update: upload.is_update } }
 }
 
 // All of a name's copies that aren't published are in here, so that a delete can find them.
@@ -319,9 +321,12 @@ pub fn Folders.sync_sets(self) {
 }
 
 fn Folders.save_record(self, upload: Upload) {
-  // If the original has changed, the copies may be of either version, even once it's put back.
-  stamp = if @stamp(upload.name) == upload.stamp { upload.stamp } else { none }
-  record = Record { original: upload.plan.original, stamp, copies: upload.plan.copies() }
+  record = Record {
+    original: upload.plan.original,
+    stamp: upload.stamp,
+    copies: upload.plan.copies(),
+  }
+
   path = below(@drafts(upload.name, upload.id), record_name)
   io.save(path, json.encode(record), durable: false)
 }

@@ -70,14 +70,12 @@ test "a set is published, replaced and removed" {
   expect visible_set() == "no set" and Fs.files.is_empty()
 }
 
-test "a set's record has its original's stamp, unless that changed while the set was made" {
-  is_replaced = each(false, true)
+test "a set's record has its original's stamp" {
   site = open_site()
   io.save("in/a.png", "picture")
   upload = draft(site, ["L", "S"])
-  if is_replaced { io.save("in/a.png", "another picture") }
   site.publish(upload)
-  expect saved_record().stamp?.length == if is_replaced { none } else { 7 }
+  expect saved_record().stamp?.length == 7
   expect saved_record().copies == upload.plan.copies()
 }
 
@@ -333,6 +331,14 @@ test "an update isn't published if its original has changed, or its set has gone
   io.remove_tree("out/a.png")
   expect site.publish(update) fails NoSet {}
   bring_about(each(:original_missing, :original_longer, :original_a_tick_older))
-  expect site.publish(update) fails OriginalChanged {}
+  expect site.publish(update) fails OriginalChanged { is_update: true }
   expect visible_set() == "no set"
+}
+
+test "an add isn't published if its original has changed, and the earlier set stays" {
+  site = site_with_set()
+  upload = draft(site, ["L2", "S2"])
+  bring_about(each(:original_missing, :original_longer, :original_a_tick_older))
+  expect site.publish(upload) fails OriginalChanged { is_update: false }
+  expect visible_set() == "L S"
 }

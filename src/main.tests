@@ -804,20 +804,6 @@ test "an update fails if its original changes, and starts no run after that" wit
   })
 }
 
-test "an add whose original changes is announced, but no update keeps its copies" with scenarios {
-  with_site(() => {
-    process = start_command("{work_line} --memory 1M")
-    process.type_text(add("a"))
-    wait(0.5s)
-    scenarios.write_file("in/a", "new")
-    wait(2s)
-    expect set_of("a") == "a"
-    process.type_text(update("a"))
-    wait(3s)
-    expect events(process.stdout()) == "ready a, ready a" and set_of("a") == "new"
-  })
-}
-
 test "updates beyond the limit are held in order, and an add goes ahead of those" with scenarios {
   (limit, order) = each(
     (1, "ready c, ready giant, ready a, ready d, ready b"),
@@ -1127,6 +1113,15 @@ test "in any mix of requests and new originals, a last update gives just the wan
         :replaces(photo) => scenarios.write_file("in/{photo.name}", "{photo.name}!{"!".repeat(at)}")
         :waits => wait(1s)
       }
+    }
+
+    wait(1m)
+
+    // A wanted upload lacks a set only if it was told to add it again.
+    for photo in present {
+      if read_file("out/{photo.name}/large") is not none { continue }
+      expect process.stdout().contains(`"upload":"` + photo.name + `","reason":"` + changed_in_add)
+      process.type_text(add(photo.name))
     }
 
     wait(1m)

@@ -10,7 +10,7 @@ pub data Stamp { length: Int, modified: FileTime }
 
 pub data Record {
   original: Dimensions,
-  stamp: Stamp?,  // none if the original couldn't be seen, or changed while the set was made
+  stamp: Stamp?,  // none if it isn't known which original the copies are of
   copies: List<MadeCopy>,
 }
 
