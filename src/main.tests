@@ -1325,3 +1325,148 @@ test "an original that's missing throughout shows up as a failed run" with scena
     )
   })
 }
+
+// What a site has asked for, and what it wants. It begins with the sets of with_sets_to_move.
+type Site {
+  sent: List<Sent> = [],
+  wanted: Set<Photo> = Set.of(Photo.all),
+  deleted_pictures: Set<Text> = Set(),
+}
+
+data Sent { photo: Photo, line: Text }
+
+type Wish =
+  | new_picture(Photo)
+  | broken_picture(Photo)
+  | same_picture(Photo)
+  | new_sizes(Photo)
+  | removal(Photo)
+  | half_second
+
+// Names the picture that a set shows, and fails the test if its copies disagree.
+fn picture_in(photo: Photo) -> Text? {
+  large = try read_file("out/{photo.name}/large")
+  expect ["medium", "icon"].all(
+    size => read_file("out/{photo.name}/{size}")?.starts_with(large) != false
+  )
+  large.cut(' ').0
+}
+
+fn Site.act_on(edit self, wish: Wish, worker: scenarios.HostProcess) {
+  (photo, line) = match wish {
+    :new_picture(photo) | :broken_picture(photo) | :same_picture(photo) => {
+      // Each picture has its own length, and a deleted one is never uploaded again.
+      if wish is :broken_picture(_) {
+        scenarios.write_file("in/{photo.name}", "broken")
+      } else if wish is :new_picture(_) or not @wanted.has(photo) {
+        scenarios.write_file("in/{photo.name}", "{photo.name}-version{"!".repeat(@sent.size)}")
+      }
+
+      @wanted.add(photo)
+      (photo, add(photo.name))
+    }
+    :new_sizes(photo) => (photo, update(photo.name))
+    :removal(photo) => {
+      @wanted.swap_remove(photo)
+      for picture in [picture_in(photo), read_file("in/{photo.name}")] {
+        if picture is some(text) { @deleted_pictures.add(text) }
+      }
+
+      (photo, delete(photo.name))
+    }
+    :half_second => return wait(0.5s)
+  }
+
+  @sent.push(Sent { photo, line })
+  worker.type_text(line)
+}
+
+// The events that answer an upload's requests. A refusal is for the upload on its line.
+fn Site.events_for(self, photo: Photo, output: Str) -> List<Text> {
+  output.lines().filter_map(line => {
+    answer = json.parse(line) catch _ { panic("an answer isn't JSON") }
+    name = match answer.at("line").as_int() {
+      some(number) => @sent[number - 1].photo.name
+      none => try answer.at("upload").as_text()
+    }
+
+    if name == photo.name { answer.at("event").as_text() } else { none }
+  })
+}
+
+// What the advice for a restart says to send for an upload.
+fn Site.follow_advice(self, photo: Photo, output: Str) -> Text {
+  var unanswered = @sent.filter(sent => sent.photo == photo).map(sent => sent.line)
+  last = unanswered.last() else return ""
+  for event in @events_for(photo, output) {
+    at = match event {
+      "refused" => unanswered.find_last_where(line => line != delete(photo.name))
+      "deleted" => unanswered.find(delete(photo.name))
+      else => unanswered.find_where(line => line != delete(photo.name))
+    }
+
+    unanswered[at else panic("nothing was asked")] = ""
+  }
+
+  // README.md says to send the last request if it had no answer, and NOTES.md each that had none.
+  if each("README.md", "NOTES.md") == "NOTES.md" { return unanswered.join("") }
+  if unanswered.last() == "" { "" } else { last }
+}
+
+type Stop = sigterm | sigkill | power_cut
+
+// The disk is slow, so that a stop may come in the middle of a delete, or of publishing a set.
+fn expect_advice_to_be_safe(wishes: [Wish], stop: Stop, delay: Duration, can_swap: Bool) {
+  with_sets_to_move(can_swap, () => {
+    var site = Site {}
+    worker = start_command("{moved_line} --updates 1")
+    wait(1s)
+    scenarios.set_disk_fault(:slow(50ms), optional: true)
+    for wish in wishes { site.act_on(wish, worker) }
+    wait(delay)
+    match stop {
+      :sigterm => worker.signal(:term)
+      :sigkill => worker.signal(:kill)
+      :power_cut => scenarios.power_loss()
+    }
+
+    expect worker.wait_for_exit(10s) is not none
+    scenarios.set_disk_fault(:ok)
+    requests = Photo.all.map(photo => site.follow_advice(photo, worker.stdout())).join("")
+    output = run_command(moved_line, input: requests).stdout
+
+    for photo in Photo.all {
+      // As at any time, the site adds again a wanted upload that it's told has failed.
+      last = events(output)
+          .split_text(", ")
+          .list()
+          .last_where(event => event.ends_with(" {photo.name}"))
+        else site.events_for(photo, worker.stdout()).last()
+        else ""
+      if site.wanted.has(photo) and last.starts_with("failed") {
+        _ = run_command(moved_line, input: add(photo.name))
+      }
+
+      original = read_file("in/{photo.name}")
+      if not site.wanted.has(photo) {
+        expect picture_in(photo) is none
+      } else if original != "broken" {
+        expect picture_in(photo) == original
+      }
+
+      expect not site.deleted_pictures.has(picture_in(photo) else "no set")
+    }
+  })
+}
+
+test "whenever the worker stops, the advice for a restart brings back no deleted upload"
+    with scenarios {
+  wishes: List<Wish> = [:new_picture(:a), :half_second, :removal(:a)]
+  expect_advice_to_be_safe(wishes, each(Stop.all), 50ms * each(0..=12), can_swap: true)
+}
+
+test "whenever the worker stops, the advice for a restart loses no upload that was added twice"
+    with scenarios {
+  wishes: List<Wish> = [:new_picture(:a), :same_picture(:a)]
+  expect_advice_to_be_safe(wishes, each(Stop.all), 100ms * each(0..=35), each(true, false))
+}
