@@ -1470,3 +1470,20 @@ test "whenever the worker stops, the advice for a restart loses no upload that w
   wishes: List<Wish> = [:new_picture(:a), :same_picture(:a)]
   expect_advice_to_be_safe(wishes, each(Stop.all), 100ms * each(0..=35), each(true, false))
 }
+
+test "after any three requests for an upload, the advice for a restart is safe" with scenarios {
+  set_time_limit(120s)
+  kinds: List<Wish> = [:new_picture(:a), :broken_picture(:a), :new_sizes(:a), :removal(:a)]
+  wishes = [each(kinds), each(kinds), each(kinds)]
+  expect_advice_to_be_safe(wishes, :sigkill, 250ms * each(0..=12), can_swap: false)
+}
+
+test "after any mix of requests and any stop, the advice for a restart is safe" (
+  wishes: List<Wish>,
+  stop: Stop,
+  moment: u8,
+  can_swap: Bool,
+) with scenarios {
+  set_time_limit(120s)
+  expect_advice_to_be_safe(wishes, stop, 15ms * Int(moment), can_swap)
+}
