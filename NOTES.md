@@ -17,6 +17,7 @@ None.
 11. An urgent upload gets the same copies and the same answer as an ordinary one.
 12. While no upload is urgent, the job that starts is the first in line that fits, as far as rule 3 allows.
 13. An announced set is all of one original, the one that was there when it was begun, as far as length and time can tell.
+14. Following README.md's advice for a restart never brings back a deleted upload, or loses a wanted one.
 
 ## Other rules
 - The dimensions in a request are trusted. The worker never opens a picture, so an original that's missing throughout shows up as a failed run.
@@ -57,9 +58,9 @@ None.
 - **What if an upload is smaller than a size?** It isn't enlarged, since that would make a copy from a smaller picture. The copy has the size's shape and fewer pixels.
 - **Does deleting a finished upload remove its copies?** Yes, or a delete that came a moment late would leave them on the site.
 - **Is a run that fails or hangs tried again?** No. Its upload fails, and the site may add it again.
-- **Does the queue outlast the worker?** No. After a restart, the site sends again each request that had no answer.
+- **Does the queue outlast the worker?** No. README.md says what the site sends after a restart.
 - **Must the budget hold if someone kills a run's stet-exec watcher?** It doesn't. The upload fails and its memory is freed, but what the run had started lives on, uncounted and with no time limit, whether or not the worker is killed too. Only the system can stop that, as by a control group for each run.
-- **May a crash lose an earlier set on a disk that can't swap folders?** Yes, between the two renames that replace it. The request had no answer, so the site sends it again. An add then makes a set, and an update finds none.
+- **May a crash lose an earlier set on a disk that can't swap folders?** Yes, between the two renames that replace it. The request had no answer, so the advice for a restart covers it. An add then makes a set, and an update finds none.
 - **Should `deleted` wait for a run that's being stopped?** No, so that run's drafts outlast the answer, normally by 2 seconds at most. If they then can't be removed, only the log says so. Waiting would also hold up a new upload of that name.
 - **What if the system is briefly out of processes or open files?** The worker exits with 1, as for any resizer that can't be started.
 - **What if a crash loses a set in the middle of an update, on a disk that can't swap folders?** Sending the update again doesn't mend it, since an update never creates a set. It answers `it has no set to update`, and the site has to add the upload.

@@ -40,12 +40,20 @@ The worker reads requests from standard input and prints answers as they come, e
 | `ready` | All the `copies` of the `upload` are on disk. An update's answer also lists the files that it `kept`. |
 | `failed` | The `upload` was given up, for a `reason`: a run failed or hung, say, or would need more than the whole budget. |
 | `deleted` | The work on the `upload` is canceled, and its set is gone. The original is left alone. |
-| `not_deleted` | The work is canceled, but copies may remain, for a `reason`. Send the delete again. |
+| `not_deleted` | The work is canceled, but copies may remain, for a `reason`. Send the delete again, and then the add if you've added the upload since. |
 | `refused` | The request on this `line` changed nothing, for a `reason`. |
 
 **If an original is replaced** between the reading of its add and the answer, the add fails with `its original changed during the add`. Nothing is published, and any earlier set stays. Add it again, with the new dimensions. The worker goes by the original's length and modification time, so it misses a change that keeps both, and any change behind a link out of `--originals`.
 
-When its input ends, the worker finishes what it has and exits with 0, even if some uploads failed. It exits with 1 if it can't go on, and with 2 for a bad command line. Ctrl-C or SIGTERM stops its runs. The queue isn't saved, so after a restart, send again each upload's last request if it had no answer.
+When its input ends, the worker finishes what it has and exits with 0, even if some uploads failed. It exits with 1 if it can't go on, and with 2 for a bad command line. Ctrl-C or SIGTERM stops its runs.
+
+## After a restart
+The queue isn't saved. However the worker stopped, take each upload for which it gave **fewer answers than it was sent requests.** A `refused` is an answer for the upload on its `line`, and a line that's cut off is no answer. For each of those uploads, send the new worker:
+
+1. A `delete`, if one of its deletes had no answer.
+2. Then an `add`, if you still want the upload, which is to say that you haven't deleted it since you last added it. Give the dimensions that its original has now. If all of its requests were updates, an `update` will do.
+
+Act on the answers of both workers as at any other time. So if an upload that you still want has `failed`, as with `it has no set to update`, add it again.
 
 ## When someone is waiting
 Mark an add as urgent if someone is watching for it, as for a new profile picture:
@@ -74,7 +82,7 @@ echo '{"do":"update","upload":"noise.ppm","width":1200,"height":800}' |
 - **What's kept.** A copy is kept, byte for byte, if it has a wanted size's name, part and dimensions, and its file isn't missing, empty or a link. The worker goes by a record in the set's folder, `.thumbnails.json`.
 - **When nothing is.** Every copy is made again if the original is missing or has changed since the set was begun, if the request's dimensions aren't the set's, if a resizer left other files in the set, or if the set has no readable record, as those from before updates don't.
 - **The original is judged only by its length and modification time,** so a replaced original with the same length and time goes unnoticed. Send an `add` for that.
-- **The earlier set** stays until the new one is whole, and stays if the update fails, as it does if the original changes meanwhile. With nothing to make or drop, the set is untouched. An update never creates a set, so if it answers `it has no set to update`, send an `add`.
+- **The earlier set** stays until the new one is whole, and stays if the update fails, as it does if the original changes meanwhile. With nothing to make or drop, the set is untouched. An update never creates a set, so if it answers `it has no set to update` and you still want the upload, send an `add`.
 - **You can send them all at once.** Only `--updates` are under way at a time. The rest are held, and begin in the order that they came. Adds are never held.
 - **Other requests.** An update is refused while its name has an add or an update in progress, held or not. An add or a delete cancels the name's update, which then gets no answer.
 
@@ -129,6 +137,7 @@ A *job* is the making of one copy, and a *run* is the resizer doing that job. Th
 - That held updates hold up no add and no timeout.
 - That no job waits without a reason, and that every upload gets its answer.
 - That a set is whole or absent, and that answers stay true, through a crash, a power cut or a failing disk. A disk that can't swap folders is only simulated.
+- That the advice for a restart brings back no deleted upload and loses no wanted one. A simulated site follows it after SIGTERM, SIGKILL and power cuts, at many moments in many mixes of requests.
 - That timeouts, deletes and signals really end a run, and that drafts are removed.
 - That drafts which can't be removed hold up no other upload, and keep no deleted set on the site.
 - That SIGKILL on the worker ends its runs, and that a process which lives on anyway can't write into the next worker's sets.

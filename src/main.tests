@@ -1394,23 +1394,21 @@ fn Site.events_for(self, photo: Photo, output: Str) -> List<Text> {
   })
 }
 
-// What the advice for a restart says to send for an upload.
+// What README.md says to send for an upload after a restart.
 fn Site.follow_advice(self, photo: Photo, output: Str) -> Text {
-  var unanswered = @sent.filter(sent => sent.photo == photo).map(sent => sent.line)
-  last = unanswered.last() else return ""
-  for event in @events_for(photo, output) {
-    at = match event {
-      "refused" => unanswered.find_last_where(line => line != delete(photo.name))
-      "deleted" => unanswered.find(delete(photo.name))
-      else => unanswered.find_where(line => line != delete(photo.name))
-    }
+  name = photo.name
+  requests = @sent.filter(sent => sent.photo == photo).map(sent => sent.line)
+  answers = @events_for(photo, output)
+  if answers.size == requests.size { return "" }
 
-    unanswered[at else panic("nothing was asked")] = ""
+  var again = ""
+  deletes = requests.count(line => line == delete(name))
+  if answers.count(event => event.ends_with("deleted")) < deletes { again += delete(name) }
+  if @wanted.has(photo) {
+    again += if requests.all(line => line == update(name)) { update(name) } else { add(name) }
   }
 
-  // README.md says to send the last request if it had no answer, and NOTES.md each that had none.
-  if each("README.md", "NOTES.md") == "NOTES.md" { return unanswered.join("") }
-  if unanswered.last() == "" { "" } else { last }
+  again
 }
 
 type Stop = sigterm | sigkill | power_cut
