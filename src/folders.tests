@@ -342,3 +342,26 @@ test "an add isn't published if its original has changed, and the earlier set st
   expect site.publish(upload) fails OriginalChanged { is_update: false }
   expect visible_set() == "L S"
 }
+
+// FakeDisk makes folders even when it's full, and a real disk doesn't.
+data NoRoom {}
+
+NoRoom is Fs {
+  forward begin, read, list, list_with_stat, stat_path, prefetch, rename, remove
+
+  fn write(self, _path: Path, _data: [u8]) -> Fs.write { :failed(:full) }
+  fn mkdir(self, _at: system.At, _access: system.FolderAccess) -> Fs.mkdir { :failed(:full) }
+
+  fn mkdir_above(self, _at: system.At, _end: Int, _access: system.FolderAccess) -> Fs.mkdir_above {
+    :failed(:full)
+  }
+}
+
+test "a set is deleted from a disk that has no room for a folder" {
+  site = site_with_set()
+  site.remove_drafts("a.png", 0)
+  if each(true, false) { site.remove_all_drafts() }
+  Fs.fullness = :full
+  with Fs = NoRoom {} { site.unpublish("a.png", []) }
+  expect io.list_names("out").all(name => name == work_name) and Fs.files.keys() == ["in/a.png"]
+}
