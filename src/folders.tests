@@ -145,15 +145,20 @@ test "whichever call fails while a set is replaced, the site is left with a whol
   expect Fs.files.is_empty()
 }
 
-test "whichever call fails in a delete, sending it again leaves no copy" (lost: u8) {
+test "whichever call fails in a delete, sending it again leaves no copy" (
+  lost: u8,
+  is_full: Bool,
+  is_still_full: Bool,
+) {
   set_time_limit(120s)
   site = open_site()
   site.publish(draft(site, ["L", "S"]))
+  if is_full { site.remove_all_drafts() }
   calls = each(0..=120)
   Fs.failing_calls = [calls]
-  site.unpublish("a.png", []) catch _ {
+  if not try_delete(site, is_full) {
     expect visible_set() == "L S" or visible_set() == "no set"
-    site.unpublish("a.png", [])
+    expect try_delete(site, is_still_full)
   }
 
   if calls == 120 { expect not Fs.failing_calls.is_empty() }  // So the faults reach every call.
@@ -186,18 +191,24 @@ test "an earlier set that can't be removed holds up neither its successor nor an
   expect visible_set() == "no set"
 }
 
-type SetChange = put | put_pinned | take_down
+type SetChange = put | put_pinned | take_down(is_full: Bool) | restart
 
-test "whatever is stuck in .work, the site shows what was last asked for" (
+test "whatever is stuck, and however full the disk, the site shows what was last asked for" (
   can_swap: Bool,
   changes: List<SetChange>,
 ) {
   Fs.supports_swaps = can_swap
   site = open_site()
-  for id, change in changes.first_items(6) {
-    if change is :take_down {
-      site.unpublish("a.png", []) catch _ {}
+  for id, change in changes.first_items(8) {
+    if change is :restart {
+      site.remove_all_drafts()
+      continue
+    }
+
+    if change is :take_down(is_full) {
+      is_deleted = try_delete(site, is_full)
       expect visible_set() == "no set"
+      expect is_deleted == not changes[..id].has(:put_pinned) and is_deleted == Fs.files.is_empty()
       continue
     }
 
@@ -357,11 +368,57 @@ NoRoom is Fs {
   }
 }
 
+fn try_delete(site: Folders, is_full: Bool) -> Bool {
+  if is_full { Fs.fullness = :full }
+  var is_deleted = true
+  {
+    if is_full {
+      with Fs = NoRoom {} { site.unpublish("a.png", []) }
+    } else {
+      site.unpublish("a.png", [])
+    }
+  } catch _ {
+    is_deleted = false
+  }
+
+  Fs.fullness = :not_full
+  is_deleted
+}
+
 test "a set is deleted from a disk that has no room for a folder" {
   site = site_with_set()
   site.remove_drafts("a.png", 0)
   if each(true, false) { site.remove_all_drafts() }
-  Fs.fullness = :full
-  with Fs = NoRoom {} { site.unpublish("a.png", []) }
+  expect try_delete(site, is_full: true)
   expect io.list_names("out").all(name => name == work_name) and Fs.files.keys() == ["in/a.png"]
+}
+
+test "whenever the power fails on a full disk, a set goes all at once, and no copy of it stays" {
+  site = open_site()
+  site.publish(draft(site, ["L", "S"]))
+  site.remove_all_drafts()
+  changes = each(0..=16)
+  Fs.power_loss_after = changes
+  is_deleted = try_delete(site, is_full: true)
+  if changes == 16 { expect is_deleted }  // So the cuts reach every change.
+  Disk.restart(each(0..10))
+  site.remove_all_drafts()  // as the next worker does
+  if visible_set() == "no set" {
+    expect Fs.files.is_empty()
+  } else {
+    expect visible_set() == "L S" and not is_deleted
+  }
+}
+
+test "a set that's stuck after a delete on a full disk holds up no later one, of any name" {
+  site = open_site()
+  for id in 0..3 {
+    site.publish(draft(site, ["L", "S"], id))
+    site.remove_all_drafts()
+    pin("out/a.png")
+    expect not try_delete(site, is_full: true) and visible_set() == "no set"
+  }
+
+  io.make_folders("out/b.png")
+  with Fs = NoRoom {} { site.unpublish("b.png", []) }
 }
