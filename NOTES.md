@@ -32,6 +32,7 @@ None.
 - If the disk fails just as a set is published, the upload fails, though its new set may be in place, and whole.
 - An add that a delete cancels gets no answer of its own. Deleting an unknown upload answers `deleted`.
 - Drafts or a replaced set that can't be removed are logged, and stay in the hidden folder `.work`. They don't keep a worker from starting. Each delete of that name tries again, and answers `not_deleted` while they're there.
+- On a disk with no room for a new folder, a deleted set is renamed to a hidden `.work-trash-…` in `--out`, and removed from there. If that fails or is cut short, each delete of that name tries again, and so does each worker as it starts and exits.
 - A run fails if it writes no file, an empty one or only a symbolic link, or leaves a process running. When one run fails, the upload's others are stopped.
 - A run is stopped by SIGTERM, and by SIGKILL 2 seconds later, along with all that it started.
 - If the worker is killed, so are its runs.

@@ -39,7 +39,7 @@ The worker reads requests from standard input and prints answers as they come, e
 |-|-|
 | `ready` | All the `copies` of the `upload` are on disk. An update's answer also lists the files that it `kept`. |
 | `failed` | The `upload` was given up, for a `reason`: a run failed or hung, say, or would need more than the whole budget. |
-| `deleted` | The work on the `upload` is canceled, and its set is gone. The original is left alone. |
+| `deleted` | The work on the `upload` is canceled, and its set is gone. The original is left alone. A delete works on a full disk too, if that still allows renaming and removing. |
 | `not_deleted` | The work is canceled, but copies may remain, for a `reason`. Send the delete again, and then the add if you've added the upload since. |
 | `refused` | The request on this `line` changed nothing, for a `reason`. |
 
@@ -139,6 +139,7 @@ A *job* is the making of one copy, and a *run* is the resizer doing that job. Th
 - That a set is whole or absent, and that answers stay true, through a crash, a power cut or a failing disk. A disk that can't swap folders is only simulated.
 - That the advice for a restart brings back no deleted upload and loses no wanted one. A simulated site follows it after SIGTERM, SIGKILL and power cuts, at many moments in many mixes of requests.
 - That timeouts, deletes and signals really end a run, and that drafts are removed.
+- That a delete needs no room on the disk. A full disk is only simulated.
 - That drafts which can't be removed hold up no other upload, and keep no deleted set on the site.
 - That SIGKILL on the worker ends its runs, and that a process which lives on anyway can't write into the next worker's sets.
 

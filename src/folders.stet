@@ -5,6 +5,7 @@ import error
 import file_details
 import io
 import json
+import siphash
 import system { components_of }
 import ./geometry { Dimensions }
 import ./messages { UploadName }
@@ -84,6 +85,7 @@ pub fn file_name(upload: Upload, step: Size) -> Text {
 
 // No set's name begins with a dot, and nor does any copy's.
 const work_name = ".work"
+const spare_trash_prefix = ".work-trash-"
 const record_name = ".thumbnails.json"
 
 // The path begins with the folder's names, and only goes down from there. An invalid path counts,
@@ -132,7 +134,7 @@ pub fn Folders.check_original(self, upload: Upload) {
   if @stamp(upload.name) != upload.stamp { fail OriginalChanged { is_update: upload.is_update } }
 }
 
-// All of a name's copies that aren't published are in here, so that a delete can find them.
+// A name's unpublished copies are in here or in its spare trash, so that a delete can find them.
 fn Folders.workspace(self, name: UploadName) -> Path { below(@work(), on_disk(name)) }
 fn Folders.drafts_name(self, id: Int) -> Text { "{@session}-{id}" }
 
@@ -201,8 +203,10 @@ fn is_file_of(entry: io.Entry, name: UploadName, made: MadeCopy) -> Bool {
 }
 
 fn Folders.check_set(self, name: UploadName) {
-  if file_details.metadata(@published(name), follow: false)?.kind != :folder { fail NoSet {} }
+  if not is_folder(@published(name)) { fail NoSet {} }
 }
+
+fn is_folder(path: Path) -> Bool { file_details.metadata(path, follow: false)?.kind == :folder }
 
 // A record that's missing, damaged or unreadable only means that every copy is made again.
 fn Folders.read_record(self, name: UploadName) -> Record? {
@@ -247,6 +251,11 @@ pub fn Folders.remove_drafts(self, name: UploadName, id: Int) {
 
 pub fn Folders.remove_all_drafts(self) {
   io.remove_tree(@work()) catch e { log_leftovers(e) }
+  names = io.list_names(@out) catch e { return log_leftovers(e) }
+  for name in names {
+    if not name.starts_with(spare_trash_prefix) { continue }
+    io.remove_tree(below(@out, name)) catch e { log_leftovers(e) }
+  }
 }
 
 // The disk has shown a file with something in it, where this step's run was to write. A link
@@ -334,9 +343,9 @@ fn Folders.save_record(self, upload: Upload) {
 // There's a moment with no set. If the new one can't be moved in, the earlier one is put back.
 fn Folders.replace_without_swap(self, upload: Upload) {
   target = @published(upload.name)
-  trash = @new_trash(upload.name)
+  trash = @make_trash(upload.name)
   {
-    @move_to_trash(upload.name, trash)
+    io.rename(target, trash)
     io.rename(@drafts(upload.name, upload.id), target)
   } catch e {
     as_cleanup(() => if not io.exists(target) { io.rename(trash, target) })
@@ -355,7 +364,7 @@ pub fn Folders.unpublish(self, name: UploadName, spared: [Int]) {
   claim if succeeds {
     (is_absent(@published(name)) and any io.sync(synced) returned _ { identical(synced, @out) })
       or any io.rename(from, to, durable) returned _ {
-        identical(from, @published(name)) and is_below(to, @workspace(name)) and durable
+        identical(from, @published(name)) and @is_trash_of(to, name) and durable
       }
   }
 
@@ -367,7 +376,12 @@ pub fn Folders.unpublish(self, name: UploadName, spared: [Int]) {
   }
 
   // An earlier try may have moved the set, and been stopped before it synced or removed it.
-  if io.exists(@published(name)) { @move_to_trash(name, @new_trash(name)) } else { io.sync(@out) }
+  if io.exists(@published(name)) {
+    io.rename(@published(name), @make_trash(name))
+  } else {
+    io.sync(@out)
+  }
+
   @remove_leftovers(name, spared)
 }
 
@@ -377,6 +391,22 @@ spec fn is_absent(path: Path) -> Bool {
 
 // Goes on past what can't be removed, and then fails.
 fn Folders.remove_leftovers(self, name: UploadName, spared: [Int]) {
+  claim if succeeds {
+    Folders.clear_workspace(_, name, spared) returned _
+      and (is_absent(@spare_trash(name)) or is_removed(@spare_trash(name)))
+  }
+
+  spare = @spare_trash(name)
+  var failure: io.Error? = none
+  if io.exists(spare) {
+    io.remove_tree(spare) catch e { failure = e }
+  }
+
+  @clear_workspace(name, spared)
+  if failure is some(e) { fail e }
+}
+
+fn Folders.clear_workspace(self, name: UploadName, spared: [Int]) {
   // It succeeds only if all else that was there has been removed.
   claim if succeeds {
     is_absent(@workspace(name)) or any io.list_names(listed) returned entries {
@@ -403,19 +433,35 @@ fn Folders.remove_leftovers(self, name: UploadName, spared: [Int]) {
 }
 
 spec fn Folders.is_dealt_with(self, name: UploadName, entry: Str, spared: [Int]) -> Bool {
-  (any id in spared { @drafts_name(id) == entry }) or any io.remove_tree(removed, _) returned _ {
-    identical(removed, below(@workspace(name), entry))
+  (any id in spared { @drafts_name(id) == entry }) or is_removed(below(@workspace(name), entry))
+}
+
+spec fn is_removed(path: Path) -> Bool {
+  any io.remove_tree(removed, _) returned _ { identical(removed, path) }
+}
+
+// Where a set goes if the disk has no room for its workspace. Moving it here takes no new folder.
+// An upload's name may already be as long as a name can be, so this has its hash.
+fn Folders.spare_trash(self, name: UploadName) -> Path {
+  below(@out, spare_trash_prefix + siphash.siphash([0; 16], name.bytes).hex(16))
+}
+
+spec fn Folders.is_trash_of(self, path: Path, name: UploadName) -> Bool {
+  is_below(path, @workspace(name)) or is_below(path, @spare_trash(name))
+}
+
+// Gives a free path to move a set to. Each set has its own, so one that can't be removed holds up
+// no other.
+fn Folders.make_trash(self, name: UploadName) -> Path {
+  claim if succeeds { @is_trash_of(result, name) }
+
+  own = "trash-{clock.random_id(Int.max_value())}"
+  io.make_folders(@workspace(name)) catch io.Error { reason: :full, .. } {
+    spare = @spare_trash(name)
+    return if is_folder(spare) { below(spare, own) } else { spare }
   }
-}
 
-// Each set has its own place in the trash, so one that can't be removed holds up no other.
-fn Folders.new_trash(self, name: UploadName) -> Path {
-  below(@workspace(name), "trash-{clock.random_id(Int.max_value())}")
-}
-
-fn Folders.move_to_trash(self, name: UploadName, trash: Path) {
-  io.make_folders(@workspace(name))
-  io.rename(@published(name), trash)
+  below(@workspace(name), own)
 }
 
 // Leftovers only take up space. A delete of their name tries again, and so does the next worker.
