@@ -36,3 +36,13 @@ for error in "ENOSPC", "EDQUOT":
     answers = work("delete", names + ["unknown"], [f"?mkdir,mkdirat:error={error}"])
     assert [answer["event"] for answer in answers] == ["deleted"] * 3, answers
     assert os.listdir("out") == ["kept"]
+
+# The disk can't swap folders. The first rename saves the record and the second moves the earlier
+# set away. The third moves the new one in, and the fourth would put the earlier one back.
+for action in "update", "add":
+    for renames, is_gone in ("2..3", False), ("3", False), ("3..4", True):
+        work("add", ["picture"])
+        faults = ["renameat2:error=EINVAL", f"renameat:error=EIO:when={renames}"]
+        [answer] = work(action, ["picture"], faults)
+        assert answer["event"] == "failed" and os.path.exists("out/picture/a") != is_gone, answer
+        assert answer["reason"].startswith("its earlier set is gone") == is_gone, answer
