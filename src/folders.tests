@@ -145,6 +145,22 @@ test "whichever call fails while a set is replaced, the site is left with a whol
   expect Fs.files.is_empty()
 }
 
+test "whenever an outage comes and however long it lasts, a lost set is reported, and no other" {
+  set_time_limit(120s)
+  Fs.supports_swaps = each(true, false)
+  site = site_with_set()
+  upload = draft(site, ["L2", "S2"])
+  calls = each(0..=120)
+  outage = [calls] + List.filled(each(1, 2, 3, 5, 999), 0)
+  if each(true, false) { Fs.failing_calls = outage } else { Fs.failing_changes = outage }
+  var reason = ""
+  site.publish(upload) catch e { reason = "{e}" }
+  if calls == 120 { expect reason == "" }  // So the outages reach every call.
+  Fs.failing_calls = []
+  expect reason.starts_with("its earlier set is gone") == (visible_set() == "no set")
+  expect ["L S", "L2 S2", "no set"].has(visible_set())
+}
+
 test "whichever call fails in a delete, sending it again leaves no copy" (
   lost: u8,
   is_full: Bool,

@@ -1064,6 +1064,33 @@ test "whichever file call fails in an update, it's answered, and a delete leaves
   })
 }
 
+test "after an outage at any moment, a name has a whole set just if it isn't said to be gone"
+    with scenarios {
+  set_time_limit(120s)
+  request = each(add("b"), update("b"))
+  changes = each(0..=50)
+  length = each(2, 999)
+  with_sets_to_move(false, () => {
+    process = start_command(moved_line)
+    wait(1s)
+    main_host().edit_disk(disk => {
+      disk.failing_changes = [changes] + List.filled(length - 1, 0)
+    })
+
+    process.type_text(request)
+    wait(5s)
+
+    // So the outages reach every change.
+    unused = main_host().edit_disk(disk => replace(edit disk.failing_changes, []))
+    if changes == 50 { expect unused.size == length }
+    process.close_input()
+    expect process.wait_for_exit(1s) == 0
+    is_gone = process.stdout().contains(`"reason":"its earlier set is gone`)
+    expect is_gone == (sizes_in("b") == "")
+    expect_moved_or_as_before(events(process.stdout()), may_be_lost: is_gone)
+  })
+}
+
 test "whenever SIGTERM comes, updates stop quietly, and leave whole sets" with scenarios {
   can_swap = each(true, false)
   delay = 100ms * each(0..=60)
