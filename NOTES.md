@@ -1,7 +1,9 @@
 # Notes
 
 ## Open questions
-None.
+These are the answers that the program goes by until the owner says otherwise.
+
+- **Is the earlier set "gone" if the new one has taken its place, and the disk then fails to sync that?** No. The upload fails with the disk's error, since the name has a whole set. Only a name that's left with no set gets `its earlier set is gone`.
 
 ## Rules that must always hold
 1. The estimated memory of running jobs never exceeds the budget. A run that's being killed counts until it's gone.
@@ -18,6 +20,7 @@ None.
 12. While no upload is urgent, the job that starts is the first in line that fits, as far as rule 3 allows.
 13. An announced set is all of one original, the one that was there when it was begun, as far as length and time can tell.
 14. Following README.md's advice for a restart never brings back a deleted upload, or loses a wanted one.
+15. After `failed`, the name still has a whole set if it had one, or the reason begins `its earlier set is gone`. No other reason begins so.
 
 ## Other rules
 - The dimensions in a request are trusted. The worker never opens a picture, so an original that's missing throughout shows up as a failed run.
@@ -28,7 +31,7 @@ None.
 - Any other file that a resizer leaves beside its target is published with the set.
 - A side is rounded to the nearest pixel, and is at least 1. A crop that's cut from a copy is widened to that copy's whole pixels, and such a crop is then only used whole.
 - A copy with as many pixels as the original is never a source.
-- Adding an upload whose add is in progress is refused. Adding a finished one makes its set again, and the earlier set stays until the new one is whole. On a disk that can't swap two folders, such as NFS, there's a moment between them with neither. If the new one can't be moved in, the earlier one is put back.
+- Adding an upload whose add is in progress is refused. Adding a finished one makes its set again, and the earlier set stays until the new one is whole. On a disk that can't swap two folders, such as NFS, there's a moment between them with neither. If the new one can't be moved in, the earlier one is put back. That's tried once. If it fails too, the earlier set stays in `.work` until its name is deleted or the worker exits.
 - If the disk fails just as a set is published, the upload fails, though its new set may be in place, and whole.
 - An add that a delete cancels gets no answer of its own. Deleting an unknown upload answers `deleted`.
 - Drafts or a replaced set that can't be removed are logged, and stay in the hidden folder `.work`. They don't keep a worker from starting. Each delete of that name tries again, and answers `not_deleted` while they're there.

@@ -45,6 +45,8 @@ The worker reads requests from standard input and prints answers as they come, e
 
 **If an original is replaced** between the reading of its add and the answer, the add fails with `its original changed during the add`. Nothing is published, and any earlier set stays. Add it again, with the new dimensions. The worker goes by the original's length and modification time, so it misses a change that keeps both, and any change behind a link out of `--originals`.
 
+**After `failed`, a name that had a set still has a whole one,** unless the reason begins `its earlier set is gone`. Then add the upload again. That can happen to an add or an update on a disk that can't swap folders, such as NFS, if the new set can't be moved in and the earlier one can't be put back. The worker doesn't retry.
+
 When its input ends, the worker finishes what it has and exits with 0, even if some uploads failed. It exits with 1 if it can't go on, and with 2 for a bad command line. Ctrl-C or SIGTERM stops its runs.
 
 ## After a restart
@@ -82,7 +84,7 @@ echo '{"do":"update","upload":"noise.ppm","width":1200,"height":800}' |
 - **What's kept.** A copy is kept, byte for byte, if it has a wanted size's name, part and dimensions, and its file isn't missing, empty or a link. The worker goes by a record in the set's folder, `.thumbnails.json`.
 - **When nothing is.** Every copy is made again if the original is missing or has changed since the set was begun, if the request's dimensions aren't the set's, if a resizer left other files in the set, or if the set has no readable record, as those from before updates don't.
 - **The original is judged only by its length and modification time,** so a replaced original with the same length and time goes unnoticed. Send an `add` for that.
-- **The earlier set** stays until the new one is whole, and stays if the update fails, as it does if the original changes meanwhile. With nothing to make or drop, the set is untouched. An update never creates a set, so if it answers `it has no set to update` and you still want the upload, send an `add`.
+- **The earlier set** stays until the new one is whole, and stays if the update fails, as it does if the original changes meanwhile. The exception is a reason that begins `its earlier set is gone`, as [above](#requests-and-answers). With nothing to make or drop, the set is untouched. An update never creates a set, so if it answers `it has no set to update` and you still want the upload, send an `add`.
 - **You can send them all at once.** Only `--updates` are under way at a time. The rest are held, and begin in the order that they came. Adds are never held.
 - **Other requests.** An update is refused while its name has an add or an update in progress, held or not. An add or a delete cancels the name's update, which then gets no answer.
 
@@ -137,6 +139,7 @@ A *job* is the making of one copy, and a *run* is the resizer doing that job. Th
 - That held updates hold up no add and no timeout.
 - That no job waits without a reason, and that every upload gets its answer.
 - That a set is whole or absent, and that answers stay true, through a crash, a power cut or a failing disk. A disk that can't swap folders is only simulated.
+- That a reason begins `its earlier set is gone` just if a failure has left the name with no set.
 - That the advice for a restart brings back no deleted upload and loses no wanted one. A simulated site follows it after SIGTERM, SIGKILL and power cuts, at many moments in many mixes of requests.
 - That timeouts, deletes and signals really end a run, and that drafts are removed.
 - That a delete needs no room on the disk. A full disk is only simulated.

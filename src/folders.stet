@@ -74,6 +74,12 @@ pub OriginalChanged is Shown {
   }
 }
 
+pub data SetLost { cause: io.Error }
+
+pub SetLost is Shown {
+  fn text(self) -> Text { "its earlier set is gone: {@cause}" }
+}
+
 // A copy keeps its original's extension, which tells most resizers what format to write.
 fn file_name_for(name: UploadName, size: Str) -> Text {
   if name.cut_last('.') is (_, some(extension)) { "{size}.{extension}" } else { size }
@@ -280,6 +286,12 @@ spec fn Folders.is_publishing(self, from: Path, to: Path, upload: Upload) -> Boo
   identical(from, @drafts(upload.name, upload.id)) and identical(to, @published(upload.name))
 }
 
+spec fn Folders.is_synced_since_renames(self) -> Bool {
+  after io.rename(_, _, _) returned _ {
+    any io.sync(synced) returned _ { identical(synced, @out) }
+  }
+}
+
 pub fn Folders.check_draft(self, upload: Upload, step: Size) {
   claim if succeeds { @has_seen_draft(upload, step) }
 
@@ -300,7 +312,9 @@ pub fn Folders.publish(self, upload: Upload) {
 
   // It succeeds only if the drafts have taken the upload's name, durably.
   claim if succeeds {
-    (any io.rename(from, to, durable) returned _ { @is_publishing(from, to, upload) and durable })
+    (any io.rename(from, to, durable) returned _ {
+      @is_publishing(from, to, upload) and (durable or @is_synced_since_renames())
+    })
       or any io.swap(from, to, durable) returned true {
         @is_publishing(from, to, upload) and durable
       }
@@ -340,20 +354,45 @@ fn Folders.save_record(self, upload: Upload) {
   io.save(path, json.encode(record), durable: false)
 }
 
-// There's a moment with no set. If the new one can't be moved in, the earlier one is put back.
+// There's a moment with no set. If the new one can't be moved in, the earlier one is put back. The
+// syncs are kept apart from the renames, so that a failure tells what has moved.
 fn Folders.replace_without_swap(self, upload: Upload) {
   target = @published(upload.name)
   trash = @make_trash(upload.name)
+  var is_moved_away = false
   {
-    io.rename(target, trash)
-    io.rename(@drafts(upload.name, upload.id), target)
+    io.rename(target, trash, durable: false)
+    is_moved_away = true
+    io.rename(@drafts(upload.name, upload.id), target, durable: false)
   } catch e {
-    as_cleanup(() => if not io.exists(target) { io.rename(trash, target) })
+    has_set = as_cleanup(() => @put_back(upload.name, trash, is_moved_away))
+    if not has_set { fail SetLost { cause: e } }
     fail e
   }
 
+  @sync_moves(upload.name)
+
   // On NFS this fails while the site has a copy open, which is no reason to fail the upload.
   io.remove_tree(trash, durable: false) catch e { log_leftovers(e) }
+}
+
+// Returns whether the name is left with a set. On NFS a rename that fails may have happened, so
+// this goes by the renames only if the disk can't be looked at.
+fn Folders.put_back(self, name: UploadName, trash: Path, is_moved_away: Bool) -> Bool {
+  target = @published(name)
+  is_there = io.exists(target) catch _ { not is_moved_away }
+  if is_there { return true }
+  io.rename(trash, target, durable: false) catch _ {
+    return io.exists(target) catch _ { false }
+  }
+
+  @sync_moves(name) catch _ {}  // The upload fails anyway, for its first error.
+  true
+}
+
+fn Folders.sync_moves(self, name: UploadName) {
+  @sync_sets()
+  io.sync(@workspace(name))
 }
 
 // Removes an upload's set, if it has one, and any drafts and earlier sets that are left under its
