@@ -1512,3 +1512,28 @@ test "after any mix of requests and any stop, the advice for a restart is safe" 
   set_time_limit(120s)
   expect_advice_to_be_safe(wishes, stop, 15ms * Int(moment), can_swap)
 }
+
+// Puts this many sets on the disk, and gives the requests to delete them.
+fn bulk_delete(count: Size) -> List<Text> {
+  for number in 0..count { scenarios.write_file("out/old{number}/large", "old") }
+  List.filled_by(count, number => delete("old{number}"))
+}
+
+test "a bulk delete holds up no timeout, and only the requests behind it" with scenarios {
+  with_site(() => {
+    deletes = bulk_delete(200).join("")
+    process = start_command("{work_line} --memory 1M --timeout 1.5s")
+    process.type_text(add("stuck"))
+    wait(0.1s)
+    scenarios.set_disk_fault(:slow(20ms))
+    process.type_text(deletes + urgent(add("a")))
+    process.close_input()
+
+    // The run ignores SIGTERM, so it would be killed at 3.5s.
+    wait(4.4s)
+    expect process.stdout().contains("took too long") and not process.stdout().contains("old199")
+    expect process.wait_for_exit(1m) == 0
+    expect events(process.stdout()).ends_with("deleted old199, ready a")
+    expect files_in_out() == "a/icon a/large"
+  })
+}
