@@ -1537,3 +1537,42 @@ test "a bulk delete holds up no timeout, and only the requests behind it" with s
     expect files_in_out() == "a/icon a/large"
   })
 }
+
+type Filler = finished_set | unknown_name | with_update | with_bad_line
+
+// When each upload that has runs is answered, if `flood` is sent `delay` after them.
+fn answer_times(flood: Str, delay: Duration) -> List<Duration> {
+  process = start_command("{wider_line} --memory 1M --timeout 1.5s --jobs 1")
+  began = Clock.monotonic()
+  process.type_text(add("a") + add("stuck") + add("broken") + update("c"))
+  wait(delay)
+  process.type_text(flood)
+  times = ["a", "stuck", "broken", "c"].map(name => {
+    while not process.stdout().contains(`"upload":"` + name + `"`) { wait(100ms) }
+    Clock.monotonic() - began
+  })
+
+  process.signal(:kill)
+  _ = process.wait_for_exit(1s)
+  times
+}
+
+test "whatever floods in, and whenever, each run's answer comes within a second of its usual time"
+    with scenarios {
+  set_time_limit(120s)
+  filler = each(Filler.all)
+  delay = each(0s, 0.5s, 3.2s, 5s)
+  with_sets(["a", "c"], () => {
+    scenarios.set_disk_fault(:slow(10ms))
+    usual = answer_times("", delay)
+    _ = run_command("{work_line} --memory 1M", input: add("c"))  // So its update has a run again.
+    flood = match filler {
+      :finished_set => bulk_delete(200).join("")
+      :unknown_name => delete("none").repeat(1000)
+      :with_update => bulk_delete(200).join(update("none"))
+      :with_bad_line => bulk_delete(200).join("nonsense\n")
+    }
+
+    for at, time in answer_times(flood, delay) { expect time <= usual[at] + 1s }
+  })
+}
