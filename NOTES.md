@@ -33,6 +33,7 @@ These are the answers that the program goes by until the owner says otherwise.
 - A copy with as many pixels as the original is never a source.
 - Adding an upload whose add is in progress is refused. Adding a finished one makes its set again, and the earlier set stays until the new one is whole. On a disk that can't swap two folders, such as NFS, there's a moment between them with neither. If the new one can't be moved in, the earlier one is put back. That's tried once. If it fails too, the earlier set stays in `.work` until its name is deleted or the worker exits.
 - If the disk fails just as a set is published, the upload fails, though its new set may be in place, and whole.
+- A request counts as read when its turn comes, after the deletes ahead of it. So during a bulk delete, an upload may still be made and announced until its own delete is reached, and an add's original is first looked at then.
 - An add that a delete cancels gets no answer of its own. Deleting an unknown upload answers `deleted`.
 - Drafts or a replaced set that can't be removed are logged, and stay in the hidden folder `.work`. They don't keep a worker from starting. Each delete of that name tries again, and answers `not_deleted` while they're there.
 - On a disk with no room for a new folder, a deleted set is renamed to a hidden `.work-trash-…` in `--out`, and removed from there. If that fails or is cut short, each delete of that name tries again, and so does each worker as it starts and exits.

@@ -49,6 +49,8 @@ The worker reads requests from standard input and prints answers as they come, e
 
 When its input ends, the worker finishes what it has and exits with 0, even if some uploads failed. It exits with 1 if it can't go on, and with 2 for a bad command line. Ctrl-C or SIGTERM stops its runs.
 
+**Requests are taken in order,** so one that's sent after a bulk delete waits for all of those deletes, even if it's an urgent add. Work that was sent earlier goes on: between deletes, the worker stops, ends, answers and starts runs. That's at most a fifth of a second late at first, and then a few milliseconds late for each run, or a delete or two on a slow disk. A long backlog adds those delays up, and slows the deletes.
+
 ## After a restart
 The queue isn't saved. However the worker stopped, take each upload for which it gave **fewer answers than it was sent requests.** A `refused` is an answer for the upload on its `line`, and a line that's cut off is no answer. For each of those uploads, send the new worker:
 
@@ -66,6 +68,7 @@ Mark an add as urgent if someone is watching for it, as for a new profile pictur
 - **It goes first.** Each of its jobs is preferred to those of ordinary adds and of updates, even earlier ones. Urgent uploads keep the usual order among themselves, and so do the others. Its copies and its answer are the same as without the mark.
 - **Only so many get past a backlog.** Each urgent job counts toward the `--overtakes` of every earlier upload that's waiting, and none passes an upload that has reached that limit. With the default of 20 and four sizes, at most five urgent uploads pass a waiting import, and **the next one waits behind what's left of it.** With `--overtakes 0`, none passes.
 - **To let more pass,** set `--overtakes` to at least the number of sizes times the urgent uploads that you expect during an import. Small pictures may then pass a giant one that often too. Or send the import a few uploads at a time, as their answers come, since each upload has its own count.
+- **It waits for the deletes sent before it,** since requests are taken in order. Send a bulk delete a few at a time if urgent uploads may come meanwhile.
 - **It still needs a slot and memory.** No run is stopped for it, and while no urgent job fits in the free memory, others may start. So a very large urgent upload may wait for all the earlier ones.
 - **The mark is for one add.** An urgent add of a name whose add is in progress is refused, and doesn't hurry that one. To do that, delete the upload and add it again, which also removes any earlier set. A later request doesn't inherit the mark.
 - **`urgent` is `true` or `false`,** and `false` if it's left out. An add with any other value is refused. On an update or a delete it's ignored.
@@ -136,7 +139,7 @@ A *job* is the making of one copy, and a *run* is the resizer doing that job. Th
 - That a copy has the right shape and shows the middle, that the original is read only when no copy will do, and that a chain of cuts loses nothing at any of the four edges.
 - That the resizer gets its arguments in the right form. The budget is also measured from inside simulated runs.
 - That an update keeps all that it may and uses the smallest source, that its copies have an add's order, and that a chain of updates loses nothing at any edge.
-- That held updates hold up no add and no timeout.
+- That held updates hold up no add and no timeout, and that a bulk delete holds up no run by more than about a second.
 - That no job waits without a reason, and that every upload gets its answer.
 - That a set is whole or absent, and that answers stay true, through a crash, a power cut or a failing disk. A disk that can't swap folders is only simulated.
 - That a reason begins `its earlier set is gone` just if a failure has left the name with no set.
@@ -146,4 +149,4 @@ A *job* is the making of one copy, and a *run* is the resizer doing that job. Th
 - That drafts which can't be removed hold up no other upload, and keep no deleted set on the site.
 - That SIGKILL on the worker ends its runs, and that a process which lives on anyway can't write into the next worker's sets.
 
-The scripts in test/ use real processes and pictures, backlogs of 10,000 uploads with and without urgent ones behind them, and one of 100,000 updates.
+The scripts in test/ use real processes and pictures, backlogs of 10,000 uploads with and without urgent ones behind them, one of 100,000 updates, and a delete of 20,000 sets.

@@ -41,15 +41,17 @@ fn handle_events(edit work: Worker, print: fn(take Text)) {
   proved require work.uploads.has_lost_no_job()
 
   var lines = streams.LineReader.new(system.no_limit), has_input_ended = false
+  var chunk = List<u8>(), has_lines_left = false
   var last_pause = Clock.monotonic()
-  while not (has_input_ended and work.is_idle()) {
-    patience = if work.can_begin_update() { short_wait(edit last_pause) } else { forever }
+  while not (has_input_ended and not has_lines_left and work.is_idle()) {
+    is_busy = has_lines_left or work.can_begin_update()
+    patience = if is_busy { short_wait(edit last_pause) } else { forever }
+    began_waiting = Clock.monotonic()
     (_, _, input) = tasks.race(
       () => work.wait_for_run(),
       () => tasks.sleep(patience),
-      () => next_input(has_input_ended),
+      () => next_input(is_wanted: not has_input_ended and not has_lines_left),
     )
-    var chunk = List<u8>()
     match take input {
       :bytes(bytes) => chunk = bytes
       :ended => has_input_ended = true
@@ -57,14 +59,15 @@ fn handle_events(edit work: Worker, print: fn(take Text)) {
       :failed(e) => fail e
     }
 
-    work.begin_round()
+    work.begin_round(waited: Clock.monotonic() - began_waiting)
 
     // Requests come first, so that a delete wins over a last run that ended in the same round.
-    while lines.next_from_buffer(edit chunk, has_input_ended) {
+    while work.can_take_line() and lines.next_from_buffer(edit chunk, has_input_ended) {
       work.handle_line(lines.number, lines.line())
       work.begin_updates()
     }
 
+    has_lines_left = not work.can_take_line()
     work.handle_ended_runs()
     work.begin_updates()
     work.start_runs()
@@ -75,8 +78,8 @@ fn handle_events(edit work: Worker, print: fn(take Text)) {
   }
 }
 
-// A held update needn't wait for any event. But a wait for the runs that's canceled at once may not
-// get to their timeouts, so now and then it's given a moment.
+// A line or a held update needn't wait for an event. But a wait for the runs that's canceled at
+// once may not get to their timeouts, so now and then it's given a moment.
 fn short_wait(edit last_pause: MonotonicTime) -> Duration {
   now = Clock.monotonic()
   if now - last_pause < 50ms { return 0s }
@@ -86,8 +89,8 @@ fn short_wait(edit last_pause: MonotonicTime) -> Duration {
 
 type Input = bytes(List<u8>) | ended | nothing | failed(io.Error)
 
-fn next_input(has_ended: Bool) -> Input {
-  if has_ended {
+fn next_input(is_wanted: Bool) -> Input {
+  if not is_wanted {
     _ = tasks.sleep(forever)
     return :nothing
   }

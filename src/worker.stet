@@ -19,11 +19,18 @@ pub type UpdateCount = Int where it >= 1
 // row, while requests and runs went unattended. This many may end so in one round of events.
 const quick_update_burst = 16
 
+// A delete waits for the disk, so deletes may take only so much of a round. That's long after a
+// quiet spell, so that a few requests which are sent together are taken together, and short in a
+// flood.
+const most_delete_time = 200ms
+const least_delete_time = 2ms
+
 pub type Worker {
   pub readonly uploads: Uploads,
   held: Held = Held.new(),
   max_updates: UpdateCount,
   quick_updates_left: Size = quick_update_burst,
+  delete_time_left: Duration = most_delete_time,
   folders: Folders,
   resizer: Resizer,
   runs: Children<Job>,
@@ -113,9 +120,16 @@ pub fn Worker.handle_line(edit self, number: Size, line: [u8]) {
     :update(new) if not @is_in_progress(new.upload) => @held.push(new)
     :add(Addition { upload, .. }) | :update(NewUpload { upload, .. }) =>
       @refuse(number, "{upload} is already in progress")
-    :delete(named) => @delete(named.upload)
+    :delete(named) => {
+      began = Clock.monotonic()
+      @delete(named.upload)
+      @delete_time_left -= Clock.monotonic() - began
+    }
   }
 }
+
+// If not, the runs are due a turn, and the next line waits for the next round.
+pub fn Worker.can_take_line(self) -> Bool { @delete_time_left > 0s }
 
 fn Worker.is_in_progress(self, name: UploadName) -> Bool {
   @uploads.id_of(name) is not none or @held.has(name)
@@ -156,10 +170,11 @@ pub fn Worker.begin_updates(edit self) {
   }
 }
 
-// Rounds are kept shortest while updates are held, since an add may be far behind them in the
-// input.
-pub fn Worker.begin_round(edit self) {
+pub fn Worker.begin_round(edit self, waited: Duration) {
+  // Rounds are kept shortest while updates are held, since an add may be far behind them in the
+  // input.
   @quick_updates_left = if @held.is_empty() { quick_update_burst } else { 1 }
+  @delete_time_left = min(max(@delete_time_left + waited, least_delete_time), most_delete_time)
 }
 
 fn Worker.begin_update(edit self, new: NewUpload) {
