@@ -1342,6 +1342,22 @@ test "a waiting add fails without a run if its original is replaced or appears" 
   })
 }
 
+test "a backlog whose originals have all changed is answered in full, and in order" with scenarios {
+  count = each(99, 100, 101, 250)
+  has_input_ended = each(true, false)
+  names = List.filled_by(count, number => "new{number}")
+  with_site(() => {
+    process = start_command("{work_line} --memory 1M --jobs 1")
+    process.type_text(add("a") + names.map(name => add(name)).join(""))
+    if has_input_ended { process.close_input() }
+    wait(0.5s)
+    for name in names { scenarios.write_file("in/{name}", name) }
+    wait(5s)
+    expect events(process.stdout()) == "ready a, " + names.map(name => "failed {name}").join(", ")
+    expect process.exit_code() == if has_input_ended { 0 } else { none }
+  })
+}
+
 test "an original that's missing throughout shows up as a failed run" with scenarios {
   with_site(() => {
     expect_answers(

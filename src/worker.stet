@@ -25,12 +25,17 @@ const quick_update_burst = 16
 const most_delete_time = 200ms
 const least_delete_time = 2ms
 
+// A job that fails as it's to start frees its slot at once, so a whole backlog could fail in a row,
+// as when --originals goes away. This many jobs may be tried in one round.
+const start_burst = 100
+
 pub type Worker {
   pub readonly uploads: Uploads,
   held: Held = Held.new(),
   max_updates: UpdateCount,
   quick_updates_left: Size = quick_update_burst,
   delete_time_left: Duration = most_delete_time,
+  may_start_more: Bool = false,
   folders: Folders,
   resizer: Resizer,
   runs: Children<Job>,
@@ -58,7 +63,11 @@ pub fn Worker.new(
   }
 }
 
-pub fn Worker.is_idle(self) -> Bool { @runs.is_empty() and @held.is_empty() }
+pub fn Worker.is_idle(self) -> Bool {
+  @runs.is_empty() and @held.is_empty() and not @may_start_more
+}
+
+pub fn Worker.can_go_on(self) -> Bool { @may_start_more or @can_begin_update() }
 pub fn Worker.wait_for_run(edit self) { @runs.wait() }
 pub fn Worker.take_answers(edit self) -> List<Answer> { replace(edit @answers, []) }
 
@@ -147,7 +156,7 @@ fn Worker.add(edit self, new: Addition) {
   }
 }
 
-pub fn Worker.can_begin_update(self) -> Bool {
+fn Worker.can_begin_update(self) -> Bool {
   not @held.is_empty() and @uploads.updates.size < @max_updates
 }
 
@@ -286,7 +295,9 @@ pub fn Worker.start_runs(edit self) {
   claim @uploads.has_lost_no_job()
 
   // After a signal no run can start, and each try would give up another upload.
-  while not tasks.is_canceled() and @start_next_run() {}
+  var tries = 0
+  while tries < start_burst and not tasks.is_canceled() and @start_next_run() { tries += 1 }
+  @may_start_more = tries == start_burst
 }
 
 // Returns false if the schedule admits no job.
