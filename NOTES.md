@@ -4,6 +4,7 @@
 These are the answers that the program goes by until the owner says otherwise.
 
 - **Is the earlier set "gone" if the new one has taken its place, and the disk then fails to sync that?** No. The upload fails with the disk's error, since the name has a whole set. Only a name that's left with no set gets `its earlier set is gone`.
+- **What's the reason if an add's original changes during a run, and that run fails?** The run's, as for an update.
 
 ## Rules that must always hold
 1. The estimated memory of running jobs never exceeds the budget. A run that's being killed counts until it's gone.
@@ -25,7 +26,7 @@ These are the answers that the program goes by until the owner says otherwise.
 ## Other rules
 - The dimensions in a request are trusted. The worker never opens a picture, so an original that's missing throughout shows up as a failed run.
 - A set is begun when its add is read, or when its update stops being held.
-- An add or an update fails if its original's length or time changes after that, or if the original comes or goes. That's looked at before each run, after each that ends well, and just before the set is published. So a run that fails gives its own reason, even if the original changed while it ran.
+- An add or an update fails if its original's length or time changes after that, or if the original comes or goes. That's looked at before each run, after each that ends well, and just before the set is published.
 - An upload's name is one file name of up to 255 bytes that doesn't begin with a dot. Its file's name is its UTF-8, so a name with half a surrogate pair is refused. A size's name has only lower-case letters, digits, `-` and `_`.
 - A copy's file has its size's name and its original's extension. If those come to more than 255 bytes, the upload fails.
 - Any other file that a resizer leaves beside its target is published with the set.

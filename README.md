@@ -43,13 +43,13 @@ The worker reads requests from standard input and prints answers as they come, e
 | `not_deleted` | The work is canceled, but copies may remain, for a `reason`. Send the delete again, and then the add if you've added the upload since. |
 | `refused` | The request on this `line` changed nothing, for a `reason`. |
 
-**If an original is replaced** between the reading of its add and the answer, the add fails with `its original changed during the add`. Nothing is published, and any earlier set stays. Add it again, with the new dimensions. The worker goes by the original's length and modification time, so it misses a change that keeps both, and any change behind a link out of `--originals`.
+**If an original is replaced** between the reading of its add and the answer, the add fails with `its original changed during the add`. Nothing is published, and any earlier set stays. Add it again, with the new dimensions. If a run fails first, the reason is that run's. The worker goes by the original's length and modification time, so it misses a change that keeps both, any change behind a link out of `--originals`, and one that came before it read the add.
 
 **After `failed`, a name that had a set still has a whole one,** unless the reason begins `its earlier set is gone`. Then add the upload again. That can happen to an add or an update on a disk that can't swap folders, such as NFS, if the new set can't be moved in and the earlier one can't be put back. The worker doesn't retry.
 
 When its input ends, the worker finishes what it has and exits with 0, even if some uploads failed. It exits with 1 if it can't go on, and with 2 for a bad command line. Ctrl-C or SIGTERM stops its runs.
 
-**Requests are taken in order,** so one that's sent after a bulk delete waits for all of those deletes, even if it's an urgent add. Work that was sent earlier goes on: between deletes, the worker stops, ends, answers and starts runs. That's at most a fifth of a second late at first, and then a few milliseconds late for each run, or a delete or two on a slow disk. A long backlog adds those delays up, and slows the deletes.
+**Requests are taken in order,** so one that's sent after a bulk delete waits for all of those deletes, even if it's an urgent add. Work that was sent earlier goes on: between deletes, the worker stops, ends, answers and starts runs. The first deletes may hold that up by about a fifth of a second. After those, each run waits a few milliseconds more, or for a delete or two on a slow disk. Along a backlog those waits add up, and its runs slow the deletes too.
 
 ## After a restart
 The queue isn't saved. However the worker stopped, take each upload for which it gave **fewer answers than it was sent requests.** A `refused` is an answer for the upload on its `line`, and a line that's cut off is no answer. For each of those uploads, send the new worker:
@@ -57,7 +57,7 @@ The queue isn't saved. However the worker stopped, take each upload for which it
 1. A `delete`, if one of its deletes had no answer.
 2. Then an `add`, if you still want the upload, which is to say that you haven't deleted it since you last added it. Give the dimensions that its original has now. If all of its requests were updates, an `update` will do.
 
-Act on the answers of both workers as at any other time. So if an upload that you still want has `failed`, as with `it has no set to update`, add it again.
+Act on the answers of both workers as at any other time. So if an upload that you still want has `failed`, as with `it has no set to update` or `its earlier set is gone`, add it again.
 
 ## When someone is waiting
 Mark an add as urgent if someone is watching for it, as for a new profile picture:

@@ -44,7 +44,7 @@ fn handle_events(edit work: Worker, print: fn(take Text)) {
   var chunk = List<u8>(), has_lines_left = false
   var last_pause = Clock.monotonic()
   while not (has_input_ended and not has_lines_left and work.is_idle()) {
-    is_busy = has_lines_left or work.can_go_on()
+    is_busy = has_lines_left or work.has_work_in_hand()
     patience = if is_busy { short_wait(edit last_pause) } else { forever }
     began_waiting = Clock.monotonic()
     (_, _, input) = tasks.race(
@@ -78,8 +78,8 @@ fn handle_events(edit work: Worker, print: fn(take Text)) {
   }
 }
 
-// Work that's in hand needn't wait for an event. But a wait for the runs that's canceled at
-// once may not get to their timeouts, so now and then it's given a moment.
+// Work that's in hand needn't wait for an event. But a wait for the runs that's canceled at once
+// may not get to their timeouts, so now and then it's given a moment.
 fn short_wait(edit last_pause: MonotonicTime) -> Duration {
   now = Clock.monotonic()
   if now - last_pause < 50ms { return 0s }

@@ -67,7 +67,7 @@ pub fn Worker.is_idle(self) -> Bool {
   @runs.is_empty() and @held.is_empty() and not @may_start_more
 }
 
-pub fn Worker.can_go_on(self) -> Bool { @may_start_more or @can_begin_update() }
+pub fn Worker.has_work_in_hand(self) -> Bool { @may_start_more or @can_begin_update() }
 pub fn Worker.wait_for_run(edit self) { @runs.wait() }
 pub fn Worker.take_answers(edit self) -> List<Answer> { replace(edit @answers, []) }
 
