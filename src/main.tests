@@ -1,11 +1,17 @@
 // These tests run the real main on a simulated machine.
 import exec
-import file_details
 import json
-import sockets
 import system
-import tasks
 import server/scenarios { CommandResult, main_host, read_file, run_command, start_command, wait }
+import ./scenes/helpers/lines {
+  add, changed_in_add, delete, events, failed, large_only_line, line_with, moved_line, ready,
+  update, urgent, watched_line, wider_line, work_line,
+}
+import ./scenes/helpers/resizers { Picture, loads }
+import ./scenes/helpers/site {
+  expect_answers, expect_moved_or_as_before, files_in_out, originals, record_file, run_count,
+  set_of, sizes_in, with_sets, with_sets_to_move, with_site,
+}
 
 test "plan prints each copy's source, cut and memory" with scenarios {
   scenarios.run(main, autostart: false, () => {
@@ -41,116 +47,6 @@ test "a bad command line is refused, with the reason" with scenarios {
     refusal = run_command(arguments)
     expect refusal.exit_code == 2 and refusal.stderr.contains(reason)
   })
-}
-
-// Takes a second, and writes its source's text and then its own arguments, so that a copy tells how
-// it was made. Some sources make it misbehave.
-fn fake_resize() -> u8 {
-  [source, target, cut, size] = Env.args() else return 2
-  picture = io.read_text("{source}")
-  if picture == "stuck" or (picture == "broken" and size == "10x10") { hang() }
-  if tasks.sleep(1s) is not :woke or picture == "broken" { return 3 }
-  if picture == "pinned" { pin_beside("{target}") }
-  if picture != "blank" {
-    io.save("{target}", "{picture} > {cut} {size}", durable: false)
-  }
-
-  0
-}
-
-// Leaves a second copy that the worker can't remove.
-fn pin_beside(target: Path) {
-  io.make_folders("{target}.cache")
-  io.save("{target}.cache/copy", "pinned")
-  file_details.chmod("{target}.cache", 0x140)
-}
-
-// Resizes, but first it adds up what all the living runs need, itself included, and notes the sum
-// in loads/. Each run holds a lock in runs/ for as long as its process lasts.
-fn watched_resize() -> u8 {
-  [source, _, _, size] = Env.args() else return 2
-  bytes = pixels_in(io.read_text("{source}")) + pixels_in("{size}")
-  for folder in ["runs", "loads"] { io.make_folders("./{folder}") }
-  name = "{Random.below(1 << 60)}-{bytes}"
-  _alive = io.lock("runs/{name}")
-  living = io.list_names("runs").filter(run => is_locked("runs/{run}"))
-  total = living.sum(run => run.cut('-').1?.to_int() else panic("a bad name"))
-  io.save("loads/{living.size} {total}", "", durable: false)
-  fake_resize()
-}
-
-fn is_locked(path: Path) -> Bool {
-  _ = io.lock(path, 0s, shared: true) catch io.Error { reason: :busy, .. } { return true }
-  false
-}
-
-// An original holds its name, and a copy ends with its dimensions.
-fn pixels_in(picture: Str) -> Int {
-  if Picture.from_name(picture) is some(original) { return original.width * 200 }
-  size = Dimensions.read(picture.words().last() else "") else panic("a picture has no dimensions")
-  size.width * size.height
-}
-
-// How many runs were alive as each one began, and what they needed.
-fn loads() -> List<(Int, Int)> {
-  paths = main_host().edit_disk(disk => disk.files.keys())
-  paths.filter_map(path => {
-    (runs, bytes) = (try path.strip_prefix("loads/")).cut(' ')
-    (try runs.to_int(), try (try bytes).to_int())
-  })
-}
-
-fn resize_by(program: Str) -> u8 {
-  (if program == "watched" { watched_resize() } else { fake_resize() }) catch _ { 1 }
-}
-
-fn hang() { _ = sockets.ignore_signals([:term], () => tasks.sleep(24h)) }
-
-// Each original holds its own name.
-const originals: List<Text> = ["a", "b", "c", "d", "giant", "broken", "blank", "stuck"]
-
-fn with_site(scene: fn()) {
-  scenarios.run(main, autostart: false, other_programs: program => resize_by(program), () => {
-    for name in originals { scenarios.write_file("in/{name}", name) }
-    scene()
-  })
-}
-
-// An upload of 400x200 takes two runs in a row: large needs 100,000 bytes, and then icon 20,100.
-const work_line = "work --originals in --out out --resizer resize --overhead 0 --bytes-per-pixel 1"
-  + " --size large=fit:200x200 --size icon=crop:10x10"
-
-fn add(name: Str, width: Int = 400, height: Int = 200) -> Text {
-  "\{\"do\":\"add\",\"upload\":{json.quote(name)},\"width\":{width},\"height\":{height}}\n"
-}
-
-// Shortens the answers to the likes of "ready a, failed b".
-fn events(output: Str) -> Text {
-  var all = List<Text>()
-  for line in output.lines() {
-    answer = json.parse(line) catch _ { panic("an answer isn't JSON") }
-    all.push(["event", "upload"].filter_map(key => answer.at(key).as_text()).join(" "))
-  }
-
-  all.join(", ")
-}
-
-// A draft's path is given without its upload's name and its random session, as in .work/0/large.
-// A set's record is listed only if no copy is beside it.
-fn files_in_out() -> Text {
-  paths = main_host().edit_disk(disk => disk.files.keys())
-  listed = paths.filter(path => {
-    folder = path.strip_suffix(record_file) else return true
-    not paths.any(other => other != path and other.starts_with(folder))
-  })
-
-  listed.filter_map(path => path.strip_prefix("out/")).map(without_session).sorted().join(" ")
-}
-
-const record_file = ".thumbnails.json"
-
-fn without_session(path: Str) -> Text {
-  if path.strip_prefix(".work/")?.cut('-') is some((_, some(rest))) { ".work/{rest}" } else { path }
 }
 
 test "copies are made from one another, and announced with their dimensions" with scenarios {
@@ -301,11 +197,9 @@ test "a job whose folder can't be made gives its memory back" with scenarios {
     scenarios.remove_file("out/.work")
     process.type_text(add("b"))
     wait(3s)
-    expect events(process.stdout()) == "failed a, ready b" and Exec.calls.count(is_run) == 2
+    expect events(process.stdout()) == "failed a, ready b" and run_count() == 2
   })
 }
-
-fn is_run(words: [Text]) -> Bool { words[0] == "resize" }
 
 test "a run that hangs is killed, and has its memory until then" with scenarios {
   with_site(() => {
@@ -318,8 +212,6 @@ test "a run that hangs is killed, and has its memory until then" with scenarios 
     expect process.stdout().contains("large: the resizer took too long")
   })
 }
-
-fn delete(name: Str) -> Text { "\{\"do\":\"delete\",\"upload\":{json.quote(name)}}\n" }
 
 test "a delete at any moment leaves nothing of the upload, and spares the others" with scenarios {
   // From 2s on, b makes its first copy, and it's ready at 4s.
@@ -530,13 +422,6 @@ test "after a power cut, what was announced is there, and the rest can be sent a
   })
 }
 
-// Names the original that an upload's whole set was made from. Any other set fails the test.
-fn set_of(name: Str) -> Text? {
-  large = read_file("out/{name}/large")
-  expect read_file("out/{name}/icon") == large.map(text => "{text} > 100x100+50+0 10x10")
-  (try large).strip_suffix(" > 400x200+0+0 200x100") else panic("a copy is cut short")
-}
-
 test "whatever fails, each set is whole or absent, and each answer stays true" with scenarios {
   set_time_limit(120s)
   can_swap = each(true, false)
@@ -619,16 +504,6 @@ test "the worker stops its runs and exits if nobody reads its answers any more" 
   })
 }
 
-table Picture | width: Int {
-  a           | 400
-  b           | 20
-  giant       | 1000
-  broken      | 400
-  stuck       | 100
-}
-
-const watched_line = work_line.replace("resizer resize", "resizer watched")
-
 test "seen from the runs, the budget is used to the byte, and a killed run still counts"
     with scenarios {
   // The two runs of stuck need 60,100 bytes, and the first ones of a and b 100,000 and 8,000.
@@ -691,23 +566,6 @@ test "in any mix of adds and deletes, the sets on disk are those that the answer
   })
 }
 
-fn update(name: Str, width: Int = 400, height: Int = 200) -> Text {
-  add(name, width, height).replace(`"do":"add"`, `"do":"update"`)
-}
-
-// To a set that work_line made, this adds medium, which comes from large and needs 25,000 bytes.
-const wider_line = work_line + " --size medium=fit:100x100"
-const large_only_line = work_line.replace(" --size icon=crop:10x10", "")
-
-// Starts the scene with a set for each name, as work_line makes them.
-fn with_sets(names: [Str], scene: fn()) {
-  with_site(() => {
-    ran = run_command("{work_line} --memory 1M", input: names.map(name => add(name)).join(""))
-    expect ran.stdout.count(`"ready"`) == names.size
-    scene()
-  })
-}
-
 test "an update makes just the missing copy, from a kept one and within a small budget"
     with scenarios {
   with_sets(["a"], () => {
@@ -720,7 +578,7 @@ test "an update makes just the missing copy, from a kept one and within a small 
       == CommandResult { stdout }
     expect read_file("out/a/large") == "as it was"
     expect read_file("out/a/medium") == "as it was > 200x100+0+0 100x50"
-    expect files_in_out() == "a/icon a/large a/medium" and Exec.calls.count(is_run) == 3
+    expect files_in_out() == "a/icon a/large a/medium" and run_count() == 3
   })
 }
 
@@ -736,7 +594,7 @@ test "with nothing to make, nothing runs, and a set is replaced only to drop a c
 
     dropped = run_command("{large_only_line} --memory 0", input: update("a"))
     expect dropped.stdout.ends_with(`"kept":["large"]}` + "\n")
-    expect files_in_out() == "a/large" and Exec.calls.count(is_run) == 2
+    expect files_in_out() == "a/large" and run_count() == 2
   })
 }
 
@@ -800,7 +658,7 @@ test "an update fails if its original changes, and starts no run after that" wit
     wait(1m)
     expect process.stdout()
       .ends_with(`"upload":"a","reason":"its original changed during the update"}` + "\n")
-    expect Exec.calls.count(is_run) == 4 + runs and files_in_out() == "a/large"
+    expect run_count() == 4 + runs and files_in_out() == "a/large"
   })
 }
 
@@ -874,32 +732,6 @@ test "updates that need no run don't keep an add or a timeout waiting" with scen
   })
 }
 
-// The exact answer for NAME.jpg, from the likes of "large:1600x1200 icon:64x64" and "large".
-fn ready(name: Str, copies: Str, kept: Str? = none) -> Text {
-  listed = copies.words().map(word => {
-    (size, some(dimensions)) = word.cut(':') else panic("a copy has no dimensions")
-    "\{\"file\":\"{size}.jpg\",\"width\":{dimensions.replace("x", `,"height":`)}}"
-  })
-
-  tail =
-    kept.map(sizes => `,"kept":` + json.encode(sizes.words().map(size => "{size}.jpg"))) else ""
-  "\{\"event\":\"ready\",\"upload\":\"{name}.jpg\",\"copies\":[{listed.join(",")}]{tail}}\n"
-}
-
-fn failed(name: Str, reason: Str) -> Text {
-  "\{\"event\":\"failed\",\"upload\":\"{name}.jpg\",\"reason\":\"{reason}\"}\n"
-}
-
-fn line_with(options: Str, sizes: Str) -> Text {
-  size_options = sizes.words().map(size => "--size {size}").join(" ")
-  "work --originals in --out out --resizer resize --jobs 1 {options} {size_options}"
-}
-
-fn expect_answers(options: Str, sizes: Str, requests: [Text], answers: [Text]) {
-  expect run_command(line_with(options, sizes), input: requests.join(""))
-    == CommandResult { stdout: answers.join("") }
-}
-
 test "one site's sets follow its sizes through eight workers" with scenarios {
   a = update("a.jpg", 4000, 3000)
   b = update("b.jpg", 3000, 4000)
@@ -929,14 +761,14 @@ test "one site's sets follow its sizes through eight workers" with scenarios {
       ],
     )
 
-    runs = Exec.calls.count(is_run)
+    runs = run_count()
     expect_answers(
       "--memory 1G --updates 1",
       fits,
       [a, update("none.jpg", 640, 480)],
       [ready("a", a_fits, "large medium small"), failed("none", "it has no set to update")],
     )
-    expect Exec.calls.count(is_run) == runs
+    expect run_count() == runs
 
     expect_answers(
       "--memory 32M --updates 1",
@@ -980,42 +812,6 @@ test "one site's sets follow its sizes through eight workers" with scenarios {
       [`{"event":"deleted","upload":"b.jpg"}` + "\n", failed("b", "it has no set to update")],
     )
   })
-}
-
-// These are the sizes that the next tests update to. Of their sets, a gains medium and loses icon,
-// b only loses icon, and c needs nothing.
-const moved_line = large_only_line + " --size medium=fit:100x100 --memory 1M"
-
-fn with_sets_to_move(can_swap: Bool, scene: fn()) {
-  with_sets(["a"], () => {
-    _ = run_command("{wider_line} --memory 1M", input: add("b"))
-    _ = run_command(moved_line, input: add("c"))
-    main_host().edit_disk(disk => { disk.supports_swaps = can_swap })
-    scene()
-  })
-}
-
-// Lists the sizes in a set, and fails the test if a copy isn't whole. The fake shows a file with
-// hard links under only one name, so call this once .work has been cleared.
-fn sizes_in(name: Str) -> Text {
-  ends = [("large", " 200x100"), ("medium", " 100x50"), ("icon", " 10x10")]
-  ends
-    .filter_map(((size, end)) => {
-      picture = try read_file("out/{name}/{size}")
-      expect picture.starts_with("{name} > ") and picture.ends_with(end)
-      size
-    })
-    .join(" ")
-}
-
-fn expect_moved_or_as_before(answers: Str, may_be_lost: Bool) {
-  for (name, before) in [("a", "large icon"), ("b", "large medium icon"), ("c", "large medium")] {
-    sizes = sizes_in(name)
-    if sizes != "large medium" {
-      expect not answers.contains("ready {name}")
-      expect sizes == before or (may_be_lost and sizes == "")
-    }
-  }
 }
 
 test "whatever fails in an update, its set is the earlier one or the new one" with scenarios {
@@ -1166,10 +962,6 @@ test "in any mix of requests and new originals, a last update gives just the wan
   })
 }
 
-fn urgent(request: Str, value: Str = "true") -> Text {
-  request.replace("}\n", `,"urgent":` + value + "}\n")
-}
-
 test "an urgent upload goes first, with the same copies and the same answer" with scenarios {
   with_site(() => {
     line = "{work_line} --memory 1M --jobs 1"
@@ -1192,7 +984,7 @@ test "an urgent upload waits for a run that has started, and doesn't stop it" wi
     wait(2.4s)
     expect process.stdout() == "" and files_in_out() == ".work/0/large .work/2/large"
     wait(1m)
-    expect events(process.stdout()) == "ready c, ready a, ready b" and Exec.calls.count(is_run) == 6
+    expect events(process.stdout()) == "ready c, ready a, ready b" and run_count() == 6
   })
 }
 
@@ -1297,7 +1089,6 @@ test "one site marks uploads urgent through six workers" with scenarios {
 }
 
 const crops = "wide=crop:300x100 tall=crop:100x300"
-const changed_in_add = "its original changed during the add"
 
 // Like expect_answers, but an original is replaced in the middle of the first run.
 fn expect_answers_if_replaced(name: Str, sizes: Str, requests: [Text], answers: [Text]) {
@@ -1338,7 +1129,7 @@ test "a waiting add fails without a run if its original is replaced or appears" 
       [add("a.jpg", 4000, 3000), add("b.jpg", 4000, 3000), add("c.jpg", 640, 480)],
       [ready("a", "large:1600x1200"), failed("b", changed_in_add), ready("c", "large:640x480")],
     )
-    expect Exec.calls.count(is_run) == 2
+    expect run_count() == 2
   })
 }
 
