@@ -9,8 +9,8 @@ import ./scenes/helpers/lines {
 }
 import ./scenes/helpers/resizers { Picture, loads }
 import ./scenes/helpers/site {
-  expect_answers, expect_moved_or_as_before, files_in_out, originals, record_file, run_count,
-  set_of, sizes_in, with_sets, with_sets_to_move, with_site,
+  SetOnDisk, expect_answers, expect_moved_or_as_before, files_in_out, originals, read_set,
+  record_file, run_count, with_sets, with_sets_to_move, with_site,
 }
 
 test "plan prints each copy's source, cut and memory" with scenarios {
@@ -404,7 +404,10 @@ test "whenever SIGTERM comes, the worker stops quietly, and leaves only whole se
     process.signal(:term)
     expect process.wait_for_exit(5s) == 143 and process.stderr() == ""
     expect not process.stdout().contains("reason") and not files_in_out().contains(".work")
-    expect set_of("a") == "a" and ["b", "c", "d"].all(name => (set_of(name) else name) == name)
+    expect read_set("a") == SetOnDisk { picture: "a" }
+    for name in ["b", "c", "d"] {
+      expect read_set(name) is none or read_set(name) == SetOnDisk { picture: name }
+    }
   })
 }
 
@@ -434,14 +437,16 @@ test "whatever fails, each set is whole or absent, and each answer stays true" w
     answers = events(simulate(() => run_command(line, input: requests)).stdout)
     scenarios.power_loss()
 
-    expect set_of("a") == "new" or not answers.contains("ready a")
-    expect set_of("a") is not none or not can_swap
-    expect set_of("b") is none or not answers.split_text(", ").has("deleted b")
-    expect set_of("c") == "c" or not answers.contains("ready c")
+    expect ["a", "b", "c"].filter_map(name => read_set(name)).all(set => set.sizes == "large icon")
+    expect read_set("a")?.picture == "new" or not answers.contains("ready a")
+    expect read_set("a") is not none or not can_swap
+    expect read_set("b") is none or not answers.split_text(", ").has("deleted b")
+    expect read_set("c")?.picture == "c" or not answers.contains("ready c")
 
     // Sending it all again finishes the work.
     expect events(run_command(line, input: requests).stdout) == "deleted b, ready a, ready c"
-    expect files_in_out() == "a/icon a/large c/icon c/large" and set_of("a") == "new"
+    expect files_in_out() == "a/icon a/large c/icon c/large"
+    expect read_set("a") == SetOnDisk { picture: "new" }
   })
 }
 
@@ -605,7 +610,7 @@ test "an update makes every copy again if it can't trust the set, and the next o
     scenarios.write_file(path, text)
     line = "{work_line} --memory 1M"
     expect run_command(line, input: update("a")).stdout.contains(`"kept":[]`)
-    expect set_of("a") == read_file("in/a") and files_in_out() == "a/icon a/large"
+    expect read_set("a")?.picture == read_file("in/a") and files_in_out() == "a/icon a/large"
     expect run_command(line, input: update("a")).stdout.contains(`"kept":["large","icon"]`)
   })
 }
@@ -825,7 +830,7 @@ test "whatever fails in an update, its set is the earlier one or the new one" wi
     expect_moved_or_as_before(answers, may_be_lost: not can_swap)
 
     // Sending it all again finishes the work, and brings no lost set back.
-    left = ["a", "b", "c"].filter(name => sizes_in(name) != "")
+    left = ["a", "b", "c"].filter(name => read_set(name) is not none)
     _ = run_command(moved_line, input: requests)
     expect files_in_out() == left.map(name => "{name}/large {name}/medium").join(" ")
   })
@@ -882,7 +887,7 @@ test "after an outage at any moment, a name has a whole set just if it isn't sai
     process.close_input()
     expect process.wait_for_exit(1s) == 0
     is_gone = process.stdout().contains(`"reason":"its earlier set is gone`)
-    expect is_gone == (sizes_in("b") == "")
+    expect is_gone == (read_set("b") is none)
     expect_moved_or_as_before(events(process.stdout()), may_be_lost: is_gone)
   })
 }
@@ -953,12 +958,7 @@ test "in any mix of requests and new originals, a last update gives just the wan
     expect process.wait_for_exit(1m) == 0
     names = Photo.all.filter(photo => present.has(photo)).map(photo => photo.name)
     expect files_in_out() == names.map(name => "{name}/large {name}/medium").join(" ")
-    for name in names {
-      large = read_file("in/{name}").map(picture => "{picture} > 400x200+0+0 200x100")
-      expect read_file("out/{name}/large") == large
-      expect read_file("out/{name}/medium")
-        == large.map(picture => "{picture} > 200x100+0+0 100x50")
-    }
+    for name in names { expect read_set(name)?.picture == read_file("in/{name}") }
   })
 }
 
@@ -1177,15 +1177,6 @@ type Wish =
   | removal(Photo)
   | half_second
 
-// Names the picture that a set shows, and fails the test if its copies disagree.
-fn picture_in(photo: Photo) -> Text? {
-  large = try read_file("out/{photo.name}/large")
-  expect ["medium", "icon"].all(
-    size => read_file("out/{photo.name}/{size}")?.starts_with(large) != false
-  )
-  large.cut(' ').0
-}
-
 fn Site.act_on(edit self, wish: Wish, worker: scenarios.HostProcess) {
   (photo, line) = match wish {
     :new_picture(photo) | :broken_picture(photo) | :same_picture(photo) => {
@@ -1202,7 +1193,7 @@ fn Site.act_on(edit self, wish: Wish, worker: scenarios.HostProcess) {
     :new_sizes(photo) => (photo, update(photo.name))
     :removal(photo) => {
       @wanted.swap_remove(photo)
-      for picture in [picture_in(photo), read_file("in/{photo.name}")] {
+      for picture in [read_set(photo.name)?.picture, read_file("in/{photo.name}")] {
         if picture is some(text) { @deleted_pictures.add(text) }
       }
 
@@ -1280,13 +1271,14 @@ fn expect_advice_to_be_safe(wishes: [Wish], stop: Stop, delay: Duration, can_swa
       }
 
       original = read_file("in/{photo.name}")
+      set = read_set(photo.name)
       if not site.wanted.has(photo) {
-        expect picture_in(photo) is none
+        expect set is none
       } else if original != "broken" {
-        expect picture_in(photo) == original
+        expect set is some(found) and found.picture == original and found.sizes.starts_with("large")
       }
 
-      expect not site.deleted_pictures.has(picture_in(photo) else "no set")
+      expect not site.deleted_pictures.has(set?.picture else "no set")
     }
   })
 }

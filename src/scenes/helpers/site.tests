@@ -60,32 +60,43 @@ fn without_session(path: Str) -> Text {
   if path.strip_prefix(".work/")?.cut('-') is some((_, some(rest))) { ".work/{rest}" } else { path }
 }
 
-// Names the original that an upload's whole set was made from. Any other set fails the test.
-pub fn set_of(name: Str) -> Text? {
-  large = read_file("out/{name}/large")
-  expect read_file("out/{name}/icon") == large.map(text => "{text} > 100x100+50+0 10x10")
-  (try large).strip_suffix(" > 400x200+0+0 200x100") else panic("a copy is cut short")
+// The text of the original that a set was made from, and the sizes that it has. Unless others are
+// given, those are work_line's.
+pub data SetOnDisk { picture: Text, sizes: Text = "large icon" }
+
+// Reads the set of a 400x200 upload, and fails the test unless each copy is whole and of the same
+// picture. The fake disk shows a file with hard links under only one name, so a kept copy may seem
+// to be missing until .work has been cleared.
+pub fn read_set(name: Str) -> SetOnDisk? {
+  copies = ["large", "medium", "icon"].filter_map(size => {
+    text = try read_file("out/{name}/{size}")
+    (size, text)
+  })
+
+  sizes = copies.map(((size, _)) => size).join(" ")
+  picture = (try copies.first()).1.cut(' ').0
+  large = "{picture} > 400x200+0+0 200x100"
+  medium = "{large} > 200x100+0+0 100x50"
+  for (size, text) in copies {
+    expect match size {
+      "large" => text == large
+      "medium" => text == medium
+      else => text == "{large} > 100x100+50+0 10x10"
+        or (sizes.contains("medium") and text == "{medium} > 50x50+25+0 10x10")
+    }
+  }
+
+  SetOnDisk { picture, sizes }
 }
 
-// Lists the sizes in a set, and fails the test if a copy isn't whole. The fake shows a file with
-// hard links under only one name, so call this once .work has been cleared.
-pub fn sizes_in(name: Str) -> Text {
-  ends = [("large", " 200x100"), ("medium", " 100x50"), ("icon", " 10x10")]
-  ends
-    .filter_map(((size, end)) => {
-      picture = try read_file("out/{name}/{size}")
-      expect picture.starts_with("{name} > ") and picture.ends_with(end)
-      size
-    })
-    .join(" ")
-}
-
+// Each set of with_sets_to_move is as moved_line makes it, or else it's as before and wasn't
+// announced.
 pub fn expect_moved_or_as_before(answers: Str, may_be_lost: Bool) {
   for (name, before) in [("a", "large icon"), ("b", "large medium icon"), ("c", "large medium")] {
-    sizes = sizes_in(name)
-    if sizes != "large medium" {
+    set = read_set(name)
+    if set != SetOnDisk { picture: name, sizes: "large medium" } {
       expect not answers.contains("ready {name}")
-      expect sizes == before or (may_be_lost and sizes == "")
+      expect set == SetOnDisk { picture: name, sizes: before } or (may_be_lost and set is none)
     }
   }
 }
