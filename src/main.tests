@@ -12,6 +12,7 @@ import ./scenes/helpers/site {
   SetOnDisk, expect_answers, expect_moved_or_as_before, files_in_out, originals, read_set,
   record_file, run_count, with_sets, with_sets_to_move, with_site,
 }
+import ./scenes/helpers/steps { Action, Site, SiteStep, photos }
 
 test "plan prints each copy's source, cut and memory" with scenarios {
   scenarios.run(main, autostart: false, () => {
@@ -511,7 +512,7 @@ test "the worker stops its runs and exits if nobody reads its answers any more" 
 
 test "seen from the runs, the budget is used to the byte, and a killed run still counts"
     with scenarios {
-  // The two runs of stuck need 60,100 bytes, and the first ones of a and b 100,000 and 8,000.
+  // The two runs of stuck need 60,100 bytes, and the first ones of a and tiny 100,000 and 8,000.
   (options, most) = each(
     ("--memory 160100", 160_100),
     ("--memory 160099", 100_000),
@@ -521,48 +522,36 @@ test "seen from the runs, the budget is used to the byte, and a killed run still
     process = start_command("{watched_line} {options}")
     process.type_text(add("stuck", 100))
     wait(0.5s)
-    process.type_text(delete("stuck") + add("a") + add("b", 20))
+    process.type_text(delete("stuck") + add("a") + add("tiny", 20))
     process.close_input()
     expect process.wait_for_exit(1m) == 0 and loads().map(load => load.1).max() == most
     expect events(process.stdout()).split_text(", ").list().sorted()
-      == ["deleted stuck", "ready a", "ready b"]
+      == ["deleted stuck", "ready a", "ready tiny"]
   })
 }
 
-type SiteStep = send(Picture) | rush(Picture) | retract(Picture) | pause
+// The originals stay as they are, since the watched resizer knows them by their text.
+type AddOrDelete = SiteStep
+  where it.action is :add | :urgent_add | :delete | :pause, it.picture is not :b | :c
 
 test "in any mix of adds and deletes, the sets on disk are those that the answers tell of" (
-  steps: List<SiteStep>,
+  steps: List<AddOrDelete>,
 ) with scenarios {
   with_site(() => {
     process = start_command("{watched_line} --memory 250000 --timeout 3s --overtakes 1")
-    var wanted = Set<Text>()
-    for step in steps {
-      match step {
-        :send(picture) => {
-          process.type_text(add(picture.name, picture.width))
-          wanted.add(picture.name)
-        }
-        :rush(picture) => {
-          process.type_text(urgent(add(picture.name, picture.width)))
-          wanted.add(picture.name)
-        }
-        :retract(picture) => {
-          process.type_text(delete(picture.name))
-          wanted.swap_remove(picture.name)
-        }
-        :pause => wait(1s)  // That's as long as a run, so the next request meets its end.
-      }
-    }
 
+    // A pause is as long as a run, so the next request meets its end.
+    var site = Site.new(wanted: [], pause: 1s)
+    for step in steps { site.act(step, process) }
     process.close_input()
     expect process.wait_for_exit(1h) == 0
     answers = events(process.stdout()).split_text(", ").list()
     var files = List<Text>()
-    for name in ["a", "b", "giant"] {
+    for picture in [Picture.a, :giant, :tiny] {
+      name = picture.name
       last = answers.last_where(answer => answer.ends_with(" {name}"))
-      expect (last == "ready {name}") == wanted.has(name)
-      if wanted.has(name) { files.push("{name}/icon {name}/large") }
+      expect (last == "ready {name}") == site.wanted.has(picture)
+      if site.wanted.has(picture) { files.push("{name}/icon {name}/large") }
     }
 
     expect files_in_out() == files.join(" ")
@@ -914,49 +903,30 @@ test "whenever SIGTERM comes, updates stop quietly, and leave whole sets" with s
   })
 }
 
-type Photo = a | b | c
-type Doing = adds(Photo) | rushes(Photo) | updates(Photo) | deletes(Photo) | replaces(Photo) | waits
+type RequestOrReplacement = SiteStep
+  where it.action is not :add_new | :add_broken, photos.has(it.picture)
 
 test "in any mix of requests and new originals, a last update gives just the wanted copies" (
-  doings: List<Doing>,
+  steps: List<RequestOrReplacement>,
 ) with scenarios {
   with_sets_to_move(true, () => {
     process = start_command("{moved_line.replace("--memory 1M", "--memory 130000")} --updates 2")
-    var present = Set.of(Photo.all)
-    for at, doing in doings {
-      match doing {
-        :adds(photo) => {
-          process.type_text(add(photo.name))
-          present.add(photo)
-        }
-        :rushes(photo) => {
-          process.type_text(urgent(add(photo.name)))
-          present.add(photo)
-        }
-        :updates(photo) => process.type_text(update(photo.name))
-        :deletes(photo) => {
-          process.type_text(delete(photo.name))
-          present.swap_remove(photo)
-        }
-        :replaces(photo) => scenarios.write_file("in/{photo.name}", "{photo.name}!{"!".repeat(at)}")
-        :waits => wait(1s)
-      }
-    }
-
+    var site = Site.new(wanted: photos, pause: 1s)
+    for step in steps { site.act(step, process) }
     wait(1m)
 
     // A wanted upload lacks a set only if it was told to add it again.
-    for photo in present {
+    for photo in site.wanted {
       if read_file("out/{photo.name}/large") is not none { continue }
       expect process.stdout().contains(`"upload":"` + photo.name + `","reason":"` + changed_in_add)
       process.type_text(add(photo.name))
     }
 
     wait(1m)
-    for photo in Photo.all { process.type_text(update(photo.name)) }
+    for photo in photos { process.type_text(update(photo.name)) }
     process.close_input()
     expect process.wait_for_exit(1m) == 0
-    names = Photo.all.filter(photo => present.has(photo)).map(photo => photo.name)
+    names = photos.filter(photo => site.wanted.has(photo)).map(photo => photo.name)
     expect files_in_out() == names.map(name => "{name}/large {name}/medium").join(" ")
     for name in names { expect read_set(name)?.picture == read_file("in/{name}") }
   })
@@ -1160,69 +1130,10 @@ test "an original that's missing throughout shows up as a failed run" with scena
   })
 }
 
-// What a site has asked for, and what it wants. It begins with the sets of with_sets_to_move.
-type Site {
-  sent: List<Sent> = [],
-  wanted: Set<Photo> = Set.of(Photo.all),
-  deleted_pictures: Set<Text> = Set(),
-}
-
-data Sent { photo: Photo, line: Text }
-
-type Wish =
-  | new_picture(Photo)
-  | broken_picture(Photo)
-  | same_picture(Photo)
-  | new_sizes(Photo)
-  | removal(Photo)
-  | half_second
-
-fn Site.act_on(edit self, wish: Wish, worker: scenarios.HostProcess) {
-  (photo, line) = match wish {
-    :new_picture(photo) | :broken_picture(photo) | :same_picture(photo) => {
-      // Each picture has its own length, and a deleted one is never uploaded again.
-      if wish is :broken_picture(_) {
-        scenarios.write_file("in/{photo.name}", "broken")
-      } else if wish is :new_picture(_) or not @wanted.has(photo) {
-        scenarios.write_file("in/{photo.name}", "{photo.name}-version{"!".repeat(@sent.size)}")
-      }
-
-      @wanted.add(photo)
-      (photo, add(photo.name))
-    }
-    :new_sizes(photo) => (photo, update(photo.name))
-    :removal(photo) => {
-      @wanted.swap_remove(photo)
-      for picture in [read_set(photo.name)?.picture, read_file("in/{photo.name}")] {
-        if picture is some(text) { @deleted_pictures.add(text) }
-      }
-
-      (photo, delete(photo.name))
-    }
-    :half_second => return wait(0.5s)
-  }
-
-  @sent.push(Sent { photo, line })
-  worker.type_text(line)
-}
-
-// The events that answer an upload's requests. A refusal is for the upload on its line.
-fn Site.events_for(self, photo: Photo, output: Str) -> List<Text> {
-  output.lines().filter_map(line => {
-    answer = json.parse(line) catch _ { panic("an answer isn't JSON") }
-    name = match answer.at("line").as_int() {
-      some(number) => @sent[number - 1].photo.name
-      none => try answer.at("upload").as_text()
-    }
-
-    if name == photo.name { answer.at("event").as_text() } else { none }
-  })
-}
-
 // What README.md says to send for an upload after a restart.
-fn Site.follow_advice(self, photo: Photo, output: Str) -> Text {
+fn Site.follow_advice(self, photo: Picture, output: Str) -> Text {
   name = photo.name
-  requests = @sent.filter(sent => sent.photo == photo).map(sent => sent.line)
+  requests = @sent.filter(sent => sent.picture == photo).map(sent => sent.line)
   answers = @events_for(photo, output)
   if answers.size == requests.size { return "" }
 
@@ -1238,14 +1149,33 @@ fn Site.follow_advice(self, photo: Photo, output: Str) -> Text {
 
 type Stop = sigterm | sigkill | power_cut
 
+// This site sends an add whenever it replaces an original, and marks none as urgent.
+type RequestOrPause = SiteStep where it.action is not :urgent_add | :replace, photos.has(it.picture)
+
+fn steps_for_a(actions: [Action]) -> List<RequestOrPause> {
+  actions.map(action => SiteStep { action, picture: :a })
+}
+
 // The disk is slow, so that a stop may come in the middle of a delete, or of publishing a set.
-fn expect_advice_to_be_safe(wishes: [Wish], stop: Stop, delay: Duration, can_swap: Bool) {
+fn expect_advice_to_be_safe(steps: [RequestOrPause], stop: Stop, delay: Duration, can_swap: Bool) {
   with_sets_to_move(can_swap, () => {
-    var site = Site {}
+    var site = Site.new(wanted: photos, pause: 0.5s), deleted_pictures = Set<Text>()
     worker = start_command("{moved_line} --updates 1")
     wait(1s)
     scenarios.set_disk_fault(:slow(50ms), optional: true)
-    for wish in wishes { site.act_on(wish, worker) }
+    for step in steps {
+      name = step.picture.name
+      if step.action is :delete {
+        for picture in [read_set(name)?.picture, read_file("in/{name}")] {
+          if picture is some(text) { deleted_pictures.add(text) }
+        }
+      }
+
+      // A deleted picture is never uploaded again.
+      needs_new_picture = step.action is :add and not site.wanted.has(step.picture)
+      site.act(if needs_new_picture { SiteStep { ..step, action: :add_new } } else { step }, worker)
+    }
+
     wait(delay)
     match stop {
       :sigterm => worker.signal(:term)
@@ -1255,10 +1185,10 @@ fn expect_advice_to_be_safe(wishes: [Wish], stop: Stop, delay: Duration, can_swa
 
     expect worker.wait_for_exit(10s) is not none
     scenarios.set_disk_fault(:ok)
-    requests = Photo.all.map(photo => site.follow_advice(photo, worker.stdout())).join("")
+    requests = photos.map(photo => site.follow_advice(photo, worker.stdout())).join("")
     output = run_command(moved_line, input: requests).stdout
 
-    for photo in Photo.all {
+    for photo in photos {
       // As at any time, the site adds again a wanted upload that it's told has failed.
       last = events(output)
           .split_text(", ")
@@ -1278,38 +1208,38 @@ fn expect_advice_to_be_safe(wishes: [Wish], stop: Stop, delay: Duration, can_swa
         expect set is some(found) and found.picture == original and found.sizes.starts_with("large")
       }
 
-      expect not site.deleted_pictures.has(set?.picture else "no set")
+      expect not deleted_pictures.has(set?.picture else "no set")
     }
   })
 }
 
 test "whenever the worker stops, the advice for a restart brings back no deleted upload"
     with scenarios {
-  wishes: List<Wish> = [:new_picture(:a), :half_second, :removal(:a)]
-  expect_advice_to_be_safe(wishes, each(Stop.all), 50ms * each(0..=12), can_swap: true)
+  steps = steps_for_a([:add_new, :pause, :delete])
+  expect_advice_to_be_safe(steps, each(Stop.all), 50ms * each(0..=12), can_swap: true)
 }
 
 test "whenever the worker stops, the advice for a restart loses no upload that was added twice"
     with scenarios {
-  wishes: List<Wish> = [:new_picture(:a), :same_picture(:a)]
-  expect_advice_to_be_safe(wishes, each(Stop.all), 100ms * each(0..=35), each(true, false))
+  steps = steps_for_a([:add_new, :add])
+  expect_advice_to_be_safe(steps, each(Stop.all), 100ms * each(0..=35), each(true, false))
 }
 
 test "after any three requests for an upload, the advice for a restart is safe" with scenarios {
   set_time_limit(120s)
-  kinds: List<Wish> = [:new_picture(:a), :broken_picture(:a), :new_sizes(:a), :removal(:a)]
-  wishes = [each(kinds), each(kinds), each(kinds)]
-  expect_advice_to_be_safe(wishes, :sigkill, 250ms * each(0..=12), can_swap: false)
+  kinds: List<Action> = [:add_new, :add_broken, :update, :delete]
+  steps = steps_for_a([each(kinds), each(kinds), each(kinds)])
+  expect_advice_to_be_safe(steps, :sigkill, 250ms * each(0..=12), can_swap: false)
 }
 
 test "after any mix of requests and any stop, the advice for a restart is safe" (
-  wishes: List<Wish>,
+  steps: List<RequestOrPause>,
   stop: Stop,
   moment: u8,
   can_swap: Bool,
 ) with scenarios {
   set_time_limit(120s)
-  expect_advice_to_be_safe(wishes, stop, 15ms * Int(moment), can_swap)
+  expect_advice_to_be_safe(steps, stop, 15ms * Int(moment), can_swap)
 }
 
 // Puts this many sets on the disk, and gives the requests to delete them.

@@ -53,9 +53,12 @@ fn is_locked(path: Path) -> Bool {
   false
 }
 
+// The originals that the watched resizer knows. Each is 200 high.
 pub table Picture | width: Int {
   a               | 400
-  b               | 20
+  b               | 400
+  c               | 400
+  tiny            | 20
   giant           | 1000
   broken          | 400
   stuck           | 100

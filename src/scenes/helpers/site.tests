@@ -7,7 +7,7 @@ import ./resizers { resize_by }
 with scenarios
 
 // Each original holds its own name.
-pub const originals: List<Text> = ["a", "b", "c", "d", "giant", "broken", "blank", "stuck"]
+pub const originals: List<Text> = ["a", "b", "c", "d", "tiny", "giant", "broken", "blank", "stuck"]
 
 pub fn with_site(scene: fn()) {
   scenarios.run(main.main, autostart: false, other_programs: program => resize_by(program), () => {
