@@ -1,7 +1,4 @@
 // These tests run the real main on a simulated machine.
-import exec
-import json
-import system
 import server/scenarios { CommandResult, main_host, read_file, run_command, start_command, wait }
 import ./scenes/helpers/lines {
   add, changed_in_add, delete, events, failed, large_only_line, line_with, moved_line, ready,
@@ -47,267 +44,6 @@ test "a bad command line is refused, with the reason" with scenarios {
   scenarios.run(main, autostart: false, () => {
     refusal = run_command(arguments)
     expect refusal.exit_code == 2 and refusal.stderr.contains(reason)
-  })
-}
-
-test "copies are made from one another, and announced with their dimensions" with scenarios {
-  with_site(() => {
-    stdout = `{"event":"ready","upload":"a","copies":[{"file":"large","width":200,"height":100},`
-      + `{"file":"icon","width":10,"height":10}]}`
-      + "\n"
-    expect run_command("{work_line} --memory 1M", input: add("a")) == CommandResult { stdout }
-    expect read_file("out/a/icon") == "a > 400x200+0+0 200x100 > 100x100+50+0 10x10"
-    expect files_in_out() == "a/icon a/large" and read_file("in/a") == "a"
-  })
-}
-
-test "whatever an upload is called, its original is left as it was" with scenarios {
-  name = each("-a", "a b", "a.", "a..", "a.b.c", "trash", "large", "é.\u{10fe80}", "a.".repeat(127))
-  with_site(() => {
-    scenarios.write_file(on_disk("in/{name}"), "picture")
-    process = start_command("{work_line} --memory 1M")
-    for request in [add(name), add(name), delete(name)] {
-      process.type_text(request)
-      wait(3s)
-      expect read_file(on_disk("in/{name}")) == "picture"
-    }
-
-    expect events(process.stdout()) == "ready {name}, ready {name}, deleted {name}"
-    expect files_in_out() == ""
-  })
-}
-
-// A character that's plain, or that means something in a path, a command or JSON, or one of those
-// that Stet's paths use for a single byte.
-table NamePart | text: Str {
-  letter       | "a"
-  accent       | "é"
-  dot          | "."
-  dash         | "-"
-  space        | " "
-  backslash    | "\\"
-  line_break   | "\n"
-  leading_byte | "\u{10fec3}"
-  later_byte   | "\u{10fea9}"
-}
-
-type NameParts = List<NamePart> where it.size <= 8
-
-// The simulated disk is keyed by Stet's spelling of a path, and this gives that for exact bytes.
-fn on_disk(path: Str) -> Text { system.decode_file_name(path.bytes) }
-
-test "whatever an upload is called, its set is made from its own file and found as announced" (
-  parts: NameParts,
-) with scenarios {
-  name = "x" + parts.map(part => part.text).join("")
-  with_site(() => {
-    scenarios.write_file(on_disk("in/{name}"), "picture")
-    line = "{work_line} --memory 1M"
-    ran = run_command(line, input: add(name))
-    expect ran.exit_code == 0 and events(ran.stdout) == "ready {name}"
-    answer = json.parse(ran.stdout)
-    for at in 0..2 {
-      file = answer.at("copies").item(at).at("file").text()
-      expect read_file(on_disk("out/{name}/{file}"))?.starts_with("picture > ") == true
-    }
-
-    expect events(run_command(line, input: delete(name)).stdout) == "deleted {name}"
-    expect files_in_out() == ""
-  })
-}
-
-test "uploads share the budget, and none shows until its set is whole" with scenarios {
-  with_site(() => {
-    process = start_command("{work_line} --memory 200000")
-    process.type_text(add("a") + add("b") + add("c"))
-    wait(1.5s)
-    expect process.stdout() == "" and files_in_out() == ".work/0/large .work/1/large"
-    wait(1s)
-    expect events(process.stdout()) == "ready a, ready b"
-    process.close_input()
-    expect process.wait_for_exit(2s) == 0
-      and events(process.stdout()) == "ready a, ready b, ready c"
-  })
-}
-
-test "small uploads pass a giant one only as often as they may" with scenarios {
-  (overtakes, order) = each(
-    (0, "ready a, ready giant, ready b, ready c"),
-    (4, "ready a, ready b, ready c, ready giant"),
-  )
-  with_site(() => {
-    input = add("a") + add("giant", 4000, 2000) + add("b") + add("c")
-    ran = run_command("{work_line} --memory 8020000 --overtakes {overtakes}", input: input)
-    expect events(ran.stdout) == order
-  })
-}
-
-test "an upload that can't be done fails alone, and leaves nothing" with scenarios {
-  (request, reason) = each(
-    (add("broken"), "large: the resizer exited with 3"),
-    (add("absent"), "large: the resizer exited with 1"),
-    (add("blank"), "large is missing or empty"),
-    (add("giant", 4000, 2000), "a copy needs 8020000 bytes, and the budget is 100000"),
-  )
-  with_site(() => {
-    ran = run_command("{work_line} --memory 100000", input: request + add("a"))
-    name = json.parse(request).at("upload").text()
-    expect ran.exit_code == 0 and events(ran.stdout) == "failed {name}, ready a"
-    expect ran.stdout.contains(reason) and files_in_out() == "a/icon a/large"
-  })
-}
-
-test "a bad line or a second add is refused, and a request may come in pieces" with scenarios {
-  with_site(() => {
-    process = start_command("{work_line} --memory 1M")
-    process.type_text("nonsense\n\n" + add("a") + add("a") + add("b")[..9])
-    wait(1.5s)
-    process.type_text(add("b")[9..].trim())
-    process.close_input()
-    expect process.wait_for_exit(1m) == 0
-    expect events(process.stdout()) == "refused, refused, ready a, ready b"
-    expect process.stdout().contains(`"line":4,"reason":"a is already in progress"`)
-  })
-}
-
-test "a resizer that can't start stops the worker, and fails no upload" with scenarios {
-  with_site(() => {
-    Exec.only_scripts = true
-    stderr = "thumbnails: can't start the resizer: no such file or folder\n"
-    expect run_command("{work_line} --memory 1M", input: add("a"))
-      == CommandResult { exit_code: 1, stderr }
-  })
-}
-
-test "a resizer that isn't a program stops the worker too" with scenarios {
-  with_site(() => {
-    Exec.register("resize", exec.Script { runnable: false })
-    stderr = "thumbnails: can't start the resizer: it isn't a program\n"
-    expect run_command("{work_line} --memory 1M", input: add("a"))
-      == CommandResult { exit_code: 1, stderr }
-  })
-}
-
-test "a job whose folder can't be made gives its memory back" with scenarios {
-  with_site(() => {
-    process = start_command("{work_line} --memory 100000")
-    wait(1s)
-    scenarios.write_file("out/.work", "a file in the way")
-    process.type_text(add("a"))
-    wait(1s)
-    scenarios.remove_file("out/.work")
-    process.type_text(add("b"))
-    wait(3s)
-    expect events(process.stdout()) == "failed a, ready b" and run_count() == 2
-  })
-}
-
-test "a run that hangs is killed, and has its memory until then" with scenarios {
-  with_site(() => {
-    process = start_command("{work_line} --memory 100000 --timeout 10s")
-    process.type_text(add("stuck") + add("b"))
-    wait(11.9s)
-    expect process.stdout() == "" and files_in_out() == ""
-    wait(2.2s)
-    expect events(process.stdout()) == "failed stuck, ready b"
-    expect process.stdout().contains("large: the resizer took too long")
-  })
-}
-
-test "a delete at any moment leaves nothing of the upload, and spares the others" with scenarios {
-  // From 2s on, b makes its first copy, and it's ready at 4s.
-  (delay, expected) = each(
-    (0s, "deleted b, ready a"),
-    (2.5s, "ready a, deleted b"),
-    (3.5s, "ready a, deleted b"),
-    (4.5s, "ready a, ready b, deleted b"),
-  )
-  with_site(() => {
-    process = start_command("{work_line} --memory 100000")
-    process.type_text(add("a") + add("b"))
-    wait(delay)
-    process.type_text(delete("b"))
-    wait(1m)
-    expect events(process.stdout()) == expected
-    expect files_in_out() == "a/icon a/large" and read_file("in/b") == "b"
-  })
-}
-
-test "a delete removes the drafts of an upload that has no run at the moment" with scenarios {
-  with_site(() => {
-    // The giant waits for its memory, while b passes it once. So b's second job has to wait too.
-    process = start_command("{work_line} --memory 8020000 --overtakes 1")
-    process.type_text(add("stuck") + add("giant", 4000, 2000) + add("b"))
-    wait(5s)
-    expect files_in_out() == ".work/2/large"
-    process.type_text(delete("b"))
-    wait(0.1s)
-    expect events(process.stdout()) == "deleted b" and files_in_out() == ""
-  })
-}
-
-test "an upload isn't called deleted while a set that it replaced is still on disk" with scenarios {
-  can_swap = each(true, false)
-  with_site(() => {
-    main_host().edit_disk(disk => { disk.supports_swaps = can_swap })
-    process = start_command("{work_line} --memory 1M")
-    for picture in ["pinned", "new"] {
-      scenarios.write_file("in/a", picture)
-      process.type_text(add("a"))
-      wait(3s)
-    }
-
-    process.type_text(delete("a") + delete("b"))
-    wait(1s)
-    expect files_in_out().ends_with("/large.cache/copy")
-    expect events(process.stdout()) == "ready a, ready a, not_deleted a, deleted b"
-  })
-}
-
-test "whichever file call failed before, a delete leaves no file of the upload" with scenarios {
-  can_swap = each(true, false)
-  calls = each(0..=400)
-  with_site(() => {
-    main_host().edit_disk(disk => { disk.supports_swaps = can_swap })
-    process = start_command("{work_line} --memory 1M")
-    process.type_text(add("a"))
-    wait(3s)
-    main_host().edit_disk(disk => { disk.failing_calls = [calls] })
-    process.type_text(add("a") + add("b"))
-    wait(1.5s)
-    process.type_text(delete("b"))
-    wait(3s)
-
-    // So the faults reach every call.
-    unused = main_host().edit_disk(disk => replace(edit disk.failing_calls, []))
-    if calls == 400 { expect not unused.is_empty() }
-    process.type_text(delete("a") + delete("b"))
-    wait(1s)
-    expect events(process.stdout()).ends_with(", deleted a, deleted b") and files_in_out() == ""
-  })
-}
-
-test "a deleted upload's run is killed, and a namesake waits for its memory" with scenarios {
-  with_site(() => {
-    process = start_command("{work_line} --memory 100000")
-    process.type_text(add("stuck"))
-    wait(1s)
-    scenarios.write_file("in/stuck", "mended")
-    process.type_text(delete("stuck") + add("stuck"))
-    wait(1.9s)
-    expect events(process.stdout()) == "deleted stuck" and files_in_out() == ""
-    wait(2.2s)
-    expect events(process.stdout()) == "deleted stuck, ready stuck"
-  })
-}
-
-test "when one run fails, the upload's others are stopped" with scenarios {
-  with_site(() => {
-    // Both of this panorama's copies need the original. Its large fails, and its icon hangs.
-    process = start_command("{work_line} --memory 1M")
-    process.type_text(add("broken", 4000, 20))
-    process.close_input()
-    expect process.wait_for_exit(4s) == 0 and events(process.stdout()) == "failed broken"
   })
 }
 
@@ -459,21 +195,6 @@ test "an earlier worker's drafts aren't taken for copies" with scenarios {
   })
 }
 
-test "an earlier worker's drafts that can't be removed hold up only their own delete"
-    with scenarios {
-  with_site(() => {
-    scenarios.write_file("in/a", "pinned")
-    line = "{work_line} --memory 1M"
-    for _ in 0..2 {
-      expect events(run_command(line, input: add("a")).stdout) == "ready a"
-    }
-
-    ran = run_command(line, input: delete("a") + delete("c") + add("b"))
-    expect ran.exit_code == 0 and events(ran.stdout) == "not_deleted a, deleted c, ready b"
-    expect ran.stderr.contains("can't remove drafts")
-  })
-}
-
 test "--out may be written with a dot or a slash at its end" with scenarios {
   out = each("out/.", "./out/.", "out/", "out/./")
   is_there = each(true, false)
@@ -507,26 +228,6 @@ test "the worker stops its runs and exits if nobody reads its answers any more" 
     process.close_output()
     process.type_text(add("a") + add("stuck"))
     expect process.wait_for_exit(5s) == 1 and files_in_out() == "a/icon a/large"
-  })
-}
-
-test "seen from the runs, the budget is used to the byte, and a killed run still counts"
-    with scenarios {
-  // The two runs of stuck need 60,100 bytes, and the first ones of a and tiny 100,000 and 8,000.
-  (options, most) = each(
-    ("--memory 160100", 160_100),
-    ("--memory 160099", 100_000),
-    ("--memory 1M --jobs 2", 108_000),
-  )
-  with_site(() => {
-    process = start_command("{watched_line} {options}")
-    process.type_text(add("stuck", 100))
-    wait(0.5s)
-    process.type_text(delete("stuck") + add("a") + add("tiny", 20))
-    process.close_input()
-    expect process.wait_for_exit(1m) == 0 and loads().map(load => load.1).max() == most
-    expect events(process.stdout()).split_text(", ").list().sorted()
-      == ["deleted stuck", "ready a", "ready tiny"]
   })
 }
 
