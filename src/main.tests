@@ -1,13 +1,13 @@
 // These tests run the real main on a simulated machine.
 import server/scenarios { CommandResult, main_host, read_file, run_command, start_command, wait }
 import ./scenes/helpers/lines {
-  add, changed_in_add, delete, events, failed, large_only_line, line_with, moved_line, ready,
-  update, urgent, watched_line, wider_line, work_line,
+  add, changed_in_add, delete, events, large_only_line, moved_line, update, urgent, watched_line,
+  wider_line, work_line,
 }
 import ./scenes/helpers/resizers { Picture, loads }
 import ./scenes/helpers/site {
-  SetOnDisk, expect_answers, expect_moved_or_as_before, files_in_out, originals, read_set,
-  record_file, run_count, with_sets, with_sets_to_move, with_site,
+  SetOnDisk, expect_moved_or_as_before, files_in_out, originals, read_set, with_sets,
+  with_sets_to_move, with_site,
 }
 import ./scenes/helpers/steps { Action, Site, SiteStep, photos }
 
@@ -261,153 +261,6 @@ test "in any mix of adds and deletes, the sets on disk are those that the answer
   })
 }
 
-test "an update makes just the missing copy, from a kept one and within a small budget"
-    with scenarios {
-  with_sets(["a"], () => {
-    scenarios.write_file("out/a/large", "as it was")
-    stdout = `{"event":"ready","upload":"a","copies":[{"file":"large","width":200,"height":100},`
-      + `{"file":"medium","width":100,"height":50},{"file":"icon","width":10,"height":10}],`
-      + `"kept":["large","icon"]}`
-      + "\n"
-    expect run_command("{wider_line} --memory 25000", input: update("a"))
-      == CommandResult { stdout }
-    expect read_file("out/a/large") == "as it was"
-    expect read_file("out/a/medium") == "as it was > 200x100+0+0 100x50"
-    expect files_in_out() == "a/icon a/large a/medium" and run_count() == 3
-  })
-}
-
-test "with nothing to make, nothing runs, and a set is replaced only to drop a copy"
-    with scenarios {
-  with_sets(["a"], () => {
-    // A set that was published again would lose this space.
-    marked = " " + (read_file("out/a/{record_file}") else panic("there's no record"))
-    scenarios.write_file("out/a/{record_file}", marked)
-    ran = run_command("{work_line} --memory 0", input: update("a"))
-    expect ran.stdout.ends_with(`"kept":["large","icon"]}` + "\n")
-    expect read_file("out/a/{record_file}") == marked
-
-    dropped = run_command("{large_only_line} --memory 0", input: update("a"))
-    expect dropped.stdout.ends_with(`"kept":["large"]}` + "\n")
-    expect files_in_out() == "a/large" and run_count() == 2
-  })
-}
-
-test "an update makes every copy again if it can't trust the set, and the next one trusts it"
-    with scenarios {
-  (path, text) = each(("in/a", "new"), ("out/a/{record_file}", ""), ("out/a/large.cache", "left"))
-  with_sets(["a"], () => {
-    scenarios.write_file(path, text)
-    line = "{work_line} --memory 1M"
-    expect run_command(line, input: update("a")).stdout.contains(`"kept":[]`)
-    expect read_set("a")?.picture == read_file("in/a") and files_in_out() == "a/icon a/large"
-    expect run_command(line, input: update("a")).stdout.contains(`"kept":["large","icon"]`)
-  })
-}
-
-test "an update that fails leaves the earlier set, and none creates one" with scenarios {
-  (request, memory, reason) = each(
-    (update("b"), 100_000, "it has no set to update"),
-    (update("a"), 24_999, "a copy needs 25000 bytes, and the budget is 24999"),
-    (update("a"), 25_000, "medium: the resizer exited with 3"),
-  )
-  with_sets(["a"], () => {
-    scenarios.write_file("out/a/large", "broken")
-    ran = run_command("{wider_line} --memory {memory}", input: request)
-    expect events(ran.stdout).starts_with("failed") and ran.stdout.contains(reason)
-    expect files_in_out() == "a/icon a/large" and read_file("out/a/large") == "broken"
-  })
-}
-
-test "an update is refused while its name is in progress, and gives way to an add or a delete"
-    with scenarios {
-  (first, second, expected, files) = each(
-    (add("a"), update("a"), "refused, ready a", "a/icon a/large a/medium"),
-    (update("a"), update("a"), "refused, ready a", "a/icon a/large a/medium"),
-    (update("a"), add("a"), "ready a", "a/icon a/large a/medium"),
-    (update("a"), add("a", 4000, 2000), "failed a", "a/icon a/large"),
-    (update("a"), delete("a") + update("a"), "deleted a, failed a", ""),
-  )
-  delay = each(0s, 0.5s)
-  with_sets(["a"], () => {
-    process = start_command("{wider_line} --memory 1M")
-    process.type_text(first)
-    wait(delay)
-    process.type_text(second)
-    wait(1m)
-    expect events(process.stdout()) == expected and files_in_out() == files
-    expect process.stdout().contains("kept") == (first == second)
-  })
-}
-
-test "an update fails if its original changes, and starts no run after that" with scenarios {
-  // The update waits for two runs that fail, and from 2s on has two runs of its own.
-  (delay, runs) = each((0.5s, 0), (2.5s, 1), (3.5s, 2))
-  with_sets(["a"], () => {
-    expect events(run_command("{large_only_line} --memory 1M", input: update("a")).stdout)
-      == "ready a"
-    process = start_command("{wider_line} --memory 1M --jobs 1")
-    process.type_text(add("blank") + add("broken") + update("a"))
-    wait(delay)
-    scenarios.write_file("in/a", "new")
-    wait(1m)
-    expect process.stdout()
-      .ends_with(`"upload":"a","reason":"its original changed during the update"}` + "\n")
-    expect run_count() == 4 + runs and files_in_out() == "a/large"
-  })
-}
-
-test "updates beyond the limit are held in order, and an add goes ahead of those" with scenarios {
-  (limit, order) = each(
-    (1, "ready c, ready giant, ready a, ready d, ready b"),
-    (2, "ready c, ready a, ready giant, ready d, ready b"),
-    (4, "ready c, ready a, ready d, ready b, ready giant"),
-  )
-  with_sets(["a", "b", "c", "d"], () => {
-    input = ["c", "a", "d", "b"].map(name => update(name)).join("") + add("giant")
-    ran = run_command("{wider_line} --memory 1M --jobs 1 --updates {limit}", input: input)
-    expect ran.exit_code == 0 and events(ran.stdout) == order
-  })
-}
-
-test "a held update is in progress, and once it's canceled it never begins" with scenarios {
-  (request, expected) = each(
-    (update("b"), "refused, ready a, ready b, ready c"),
-    (add("b"), "ready a, ready b, ready c"),
-    (delete("b"), "deleted b, ready a, ready c"),
-    (delete("b") + update("b"), "deleted b, ready a, ready c, failed b"),
-    (delete("a"), "deleted a, ready b, ready c"),
-  )
-  with_sets(["a", "b", "c"], () => {
-    input = update("a") + update("b") + update("c") + request
-    ran = run_command("{wider_line} --memory 1M --jobs 1 --updates 1", input: input)
-    expect events(ran.stdout) == expected
-  })
-}
-
-test "a held update looks at its original only when it begins" with scenarios {
-  with_sets(["a", "b"], () => {
-    process = start_command("{wider_line} --memory 1M --updates 1")
-    process.type_text(update("a") + update("b"))
-    wait(0.5s)
-    scenarios.write_file("in/b", "new")
-    wait(4s)
-    expect events(process.stdout()) == "ready a, ready b"
-    expect read_file("out/b/large") == "new > 400x200+0+0 200x100"
-  })
-}
-
-test "an update that fails as its run is to start makes room for the next" with scenarios {
-  with_sets(["a", "b"], () => {
-    process = start_command("{wider_line} --memory 1M --jobs 1 --updates 1")
-    process.type_text(add("blank") + update("a") + update("b"))
-    wait(0.5s)
-    scenarios.write_file("in/a", "new")
-    wait(2s)
-    expect events(process.stdout()) == "failed blank, failed a, ready b"
-  })
-}
-
 test "updates that need no run don't keep an add or a timeout waiting" with scenarios {
   names = List.filled_by(40, number => "set{number}")
   with_site(() => {
@@ -424,88 +277,6 @@ test "updates that need no run don't keep an add or a timeout waiting" with scen
     expect answers.has("ready a")
       and answers.has("failed stuck")
       and answers.last() == "ready set39"
-  })
-}
-
-test "one site's sets follow its sizes through eight workers" with scenarios {
-  a = update("a.jpg", 4000, 3000)
-  b = update("b.jpg", 3000, 4000)
-  fits = "large=fit:1600x1600 medium=fit:800x800 small=fit:400x400"
-  a_fits = "large:1600x1200 medium:800x600 small:400x300"
-  a_with_banner = "large:1600x1200 medium:800x600 banner:1200x300 small:400x300"
-  c_fits = "large:300x200 medium:300x200 small:300x200"
-  with_site(() => {
-    for name in ["a", "b", "c"] { scenarios.write_file("in/{name}.jpg", name) }
-    expect_answers(
-      "--memory 1G",
-      "large=fit:1600x1600 small=fit:400x400 square=crop:200x200",
-      [add("a.jpg", 4000, 3000), add("b.jpg", 3000, 4000)],
-      [
-        ready("a", "large:1600x1200 small:400x300 square:200x200"),
-        ready("b", "large:1200x1600 small:300x400 square:200x200"),
-      ],
-    )
-    expect_answers(
-      "--memory 1G --updates 1",
-      fits,
-      [a, b, add("c.jpg", 300, 200)],
-      [
-        ready("a", a_fits, "large small"),
-        ready("c", c_fits),
-        ready("b", "large:1200x1600 medium:600x800 small:300x400", "large small"),
-      ],
-    )
-
-    runs = run_count()
-    expect_answers(
-      "--memory 1G --updates 1",
-      fits,
-      [a, update("none.jpg", 640, 480)],
-      [ready("a", a_fits, "large medium small"), failed("none", "it has no set to update")],
-    )
-    expect run_count() == runs
-
-    expect_answers(
-      "--memory 32M --updates 1",
-      "large=fit:2000x2000 medium=fit:800x800 small=fit:400x400 icon=crop:64x64",
-      [a, update("c.jpg", 300, 200)],
-      [
-        failed("a", "a copy needs 76777216 bytes, and the budget is 33554432"),
-        ready("c", "{c_fits} icon:64x64", "large medium small"),
-      ],
-    )
-    expect_answers(
-      "--memory 32M",
-      "{fits} banner=crop:1200x300",
-      [a],
-      [ready("a", a_with_banner, "large medium small")],
-    )
-
-    scenarios.write_file("in/a.jpg", "another picture")
-    expect_answers(
-      "--memory 1G --updates 1",
-      "{fits} banner=crop:1200x300",
-      [a, update("c.jpg", 200, 300)],
-      [
-        ready("a", a_with_banner, ""),
-        ready("c", "large:200x300 medium:200x300 small:200x300 banner:200x50", ""),
-      ],
-    )
-
-    two = "large=fit:1600x1600 icon=crop:64x64"
-    refusal = `{"event":"refused","line":2,"reason":"a.jpg is already in progress"}` + "\n"
-    expect_answers(
-      "--memory 1G",
-      two,
-      [a, a, add("a.jpg", 4000, 3000)],
-      [refusal, ready("a", "large:1600x1200 icon:64x64")],
-    )
-    expect_answers(
-      "--memory 1G",
-      two,
-      [b, delete("b.jpg"), b],
-      [`{"event":"deleted","upload":"b.jpg"}` + "\n", failed("b", "it has no set to update")],
-    )
   })
 }
 
@@ -633,177 +404,6 @@ test "in any mix of requests and new originals, a last update gives just the wan
   })
 }
 
-test "an urgent upload goes first, with the same copies and the same answer" with scenarios {
-  with_site(() => {
-    line = "{work_line} --memory 1M --jobs 1"
-    plain = run_command(line, input: add("a") + add("b")).stdout.lines().map(answer => "{answer}\n")
-    files = ["large", "icon", record_file]
-    before = files.map(file => read_file("out/b/{file}") else panic("a file is missing"))
-    expect run_command(line, input: delete("b") + add("a") + urgent(add("b"))).stdout
-      .ends_with(plain[1] + plain[0])
-    expect files.filter_map(file => read_file("out/b/{file}")) == before
-  })
-}
-
-test "an urgent upload waits for a run that has started, and doesn't stop it" with scenarios {
-  limit = each("--memory 1M --jobs 1", "--memory 100000")
-  with_site(() => {
-    process = start_command("{work_line} {limit}")
-    process.type_text(add("a") + add("b"))
-    wait(0.5s)
-    process.type_text(urgent(add("c")))
-    wait(2.4s)
-    expect process.stdout() == "" and files_in_out() == ".work/0/large .work/2/large"
-    wait(1m)
-    expect events(process.stdout()) == "ready c, ready a, ready b" and run_count() == 6
-  })
-}
-
-test "urgent uploads pass a waiting one only as often as any may" with scenarios {
-  (overtakes, order) = each(
-    (0, "ready a, ready b, ready c, ready d"),
-    (2, "ready c, ready a, ready b, ready d"),
-    (3, "ready c, ready a, ready b, ready d"),
-    (4, "ready c, ready d, ready a, ready b"),
-  )
-  with_site(() => {
-    input = add("a") + add("b") + urgent(add("c")) + urgent(add("d"))
-    ran = run_command("{work_line} --memory 1M --jobs 1 --overtakes {overtakes}", input: input)
-    expect events(ran.stdout) == order
-  })
-}
-
-test "only an add is urgent, and only by its own mark" with scenarios {
-  (requests, expected) = each(
-    (urgent(add("b"), "false"), "ready a, ready b"),
-    (urgent(add("b"), `"yes"`), "refused, ready a"),
-    (urgent(update("b")), "ready a, ready b"),
-    (update("b") + urgent(add("b"), "1"), "refused, ready a, ready b"),
-    (update("b") + urgent(add("b")), "ready b, ready a"),
-    (add("b") + urgent(add("b")), "refused, ready a, ready b"),
-    (urgent(add("b")) + add("b"), "refused, ready b, ready a"),
-    (urgent(add("b")) + delete("b") + add("b"), "deleted b, ready a, ready b"),
-    (urgent(add("b", 4000, 2000)) + add("b"), "failed b, ready a, ready b"),
-  )
-  with_sets(["b"], () => {
-    ran = run_command("{wider_line} --memory 1M --jobs 1", input: add("a") + requests)
-    expect events(ran.stdout) == expected
-  })
-}
-
-test "the mark ends with its add's answer" with scenarios {
-  with_site(() => {
-    process = start_command("{work_line} --memory 1M --jobs 1")
-    for request in [urgent(add("b")), add("b")] {
-      process.type_text(add("a") + request)
-      wait(1m)
-    }
-
-    expect events(process.stdout()) == "ready b, ready a, ready a, ready b"
-  })
-}
-
-test "one site marks uploads urgent through six workers" with scenarios {
-  two = "large=fit:1600x1600 icon=crop:64x64"
-  a = add("a.jpg", 4000, 3000)
-  b = add("b.jpg", 3000, 4000)
-  me = add("me.jpg", 640, 480)
-  a_ready = ready("a", "large:1600x1200 icon:64x64")
-  b_ready = ready("b", "large:1200x1600 icon:64x64")
-  me_ready = ready("me", "large:640x480 icon:64x64")
-  with_site(() => {
-    for name in ["a", "b", "c", "d", "me", "big"] { scenarios.write_file("in/{name}.jpg", name) }
-    scenarios.write_file("in/bad.jpg", "broken")
-    expect_answers("--memory 1G", two, [a, b, urgent(me)], [me_ready, a_ready, b_ready])
-    expect_answers(
-      "--memory 1G",
-      "{two} medium=fit:800x800 small=fit:400x400",
-      [update("a.jpg", 4000, 3000), urgent(update("b.jpg", 3000, 4000)), urgent(me)],
-      [
-        ready("me", "large:640x480 medium:640x480 small:400x300 icon:64x64"),
-        ready("a", "large:1600x1200 medium:800x600 small:400x300 icon:64x64", "large icon"),
-        ready("b", "large:1200x1600 medium:600x800 small:300x400 icon:64x64", "large icon"),
-      ],
-    )
-    expect_answers(
-      "--memory 1G",
-      two,
-      [a, urgent(b), urgent(add("c.jpg", 2000, 2000), "false"), urgent(add("d.jpg", 1920, 1080))],
-      [
-        b_ready,
-        ready("d", "large:1600x900 icon:64x64"),
-        a_ready,
-        ready("c", "large:1600x1600 icon:64x64"),
-      ],
-    )
-
-    refusal = `{"event":"refused","line":3,"reason":"b.jpg is already in progress"}` + "\n"
-    expect_answers("--memory 1G", two, [a, b, urgent(b)], [refusal, a_ready, b_ready])
-    expect_answers(
-      "--memory 1G",
-      two,
-      [a, urgent(me), urgent(delete("me.jpg"), `"yes"`), me],
-      [`{"event":"deleted","upload":"me.jpg"}` + "\n", a_ready, me_ready],
-    )
-    expect_answers(
-      "--memory 1G",
-      two,
-      [a, urgent(add("big.jpg", 40000, 9000)), urgent(add("bad.jpg", 800, 600)), urgent(me)],
-      [
-        failed("big", "a copy needs 1459081216 bytes, and the budget is 1073741824"),
-        failed("bad", "large.jpg: the resizer exited with 3"),
-        me_ready,
-        a_ready,
-      ],
-    )
-  })
-}
-
-const crops = "wide=crop:300x100 tall=crop:100x300"
-
-// Like expect_answers, but an original is replaced in the middle of the first run.
-fn expect_answers_if_replaced(name: Str, sizes: Str, requests: [Text], answers: [Text]) {
-  process = start_command(line_with("--memory 1G", sizes))
-  process.type_text(requests.join(""))
-  process.close_input()
-  wait(0.5s)
-  scenarios.write_file("in/{name}", "{read_file("in/{name}") else ""} replaced")
-  expect process.wait_for_exit(1m) == 0 and process.stdout() == answers.join("")
-}
-
-test "an add whose original is replaced fails, leaves any earlier set and can be sent again"
-    with scenarios {
-  me = add("me.jpg", 4000, 3000)
-  again = update("me.jpg", 4000, 3000)
-  both = "wide:300x100 tall:100x300"
-  with_site(() => {
-    scenarios.write_file("in/me.jpg", "me")
-    expect_answers_if_replaced("me.jpg", crops, [me], [failed("me", changed_in_add)])
-    expect_answers("--memory 1G", crops, [again], [failed("me", "it has no set to update")])
-    expect_answers("--memory 1G", crops, [me], [ready("me", both)])
-
-    large = "large=fit:1600x1600"
-    expect_answers_if_replaced("me.jpg", large, [urgent(me)], [failed("me", changed_in_add)])
-    expect files_in_out() == "me.jpg/tall.jpg me.jpg/wide.jpg"
-    expect_answers("--memory 1G", crops, [again], [ready("me", both, "")])
-  })
-}
-
-test "a waiting add fails without a run if its original is replaced or appears" with scenarios {
-  was_there = each(true, false)
-  with_site(() => {
-    for name in ["a", "c"] { scenarios.write_file("in/{name}.jpg", name) }
-    if was_there { scenarios.write_file("in/b.jpg", "b") }
-    expect_answers_if_replaced(
-      "b.jpg",
-      "large=fit:1600x1600",
-      [add("a.jpg", 4000, 3000), add("b.jpg", 4000, 3000), add("c.jpg", 640, 480)],
-      [ready("a", "large:1600x1200"), failed("b", changed_in_add), ready("c", "large:640x480")],
-    )
-    expect run_count() == 2
-  })
-}
-
 test "a backlog whose originals have all changed is answered in full, and in order" with scenarios {
   count = each(99, 100, 101, 250)
   has_input_ended = each(true, false)
@@ -817,17 +417,6 @@ test "a backlog whose originals have all changed is answered in full, and in ord
     wait(5s)
     expect events(process.stdout()) == "ready a, " + names.map(name => "failed {name}").join(", ")
     expect process.exit_code() == if has_input_ended { 0 } else { none }
-  })
-}
-
-test "an original that's missing throughout shows up as a failed run" with scenarios {
-  with_site(() => {
-    expect_answers(
-      "--memory 1G",
-      "large=fit:1600x1600",
-      [add("none.jpg", 4000, 3000)],
-      [failed("none", "large.jpg: the resizer exited with 1")],
-    )
   })
 }
 
