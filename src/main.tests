@@ -16,6 +16,21 @@ test "plan prints each copy's source, cut and memory" with scenarios {
   })
 }
 
+test "plan widens a cut to its source's whole pixels" with scenarios {
+  scenarios.run(main, autostart: false, () => {
+    sizes = "--size all=fit:801x801 --size square=crop:300x300 --size tall=crop:50x99"
+      + " --size icon=crop:9x9"
+    stdout = """
+      all: 801x601 from 4001x3000+0+0 of the original, 66714820 bytes
+      square: 300x300 from 601x601+100+0 of all, 19062820 bytes
+      tall: 50x99 from 305x601+248+0 of all, 18722620 bytes
+      icon: 9x9 from 300x300+0+0 of square, 17137540 bytes
+
+      """
+    expect run_command("plan 4001x3000 {sizes}") == CommandResult { stdout }
+  })
+}
+
 test "the estimate follows its options, even for the largest upload" with scenarios {
   scenarios.run(main, autostart: false, () => {
     options = "--size a=fit:10x10 --overhead 1K --bytes-per-pixel 16"

@@ -1,8 +1,10 @@
 // An add makes a set and announces it, or fails alone.
 import json
 import server/scenarios { CommandResult, read_file, run_command, start_command, wait }
-import ./helpers/lines { add, events, work_line }
-import ./helpers/site { files_in_out, with_site }
+import ./helpers/lines {
+  add, delete, events, failed, ready, refused, two_sizes, update, urgent, work_line,
+}
+import ./helpers/site { expect_answers, files_in_out, with_site }
 
 test "copies are made from one another, and announced with their dimensions" with scenarios {
   with_site(() => {
@@ -40,5 +42,33 @@ test "a bad line or a second add is refused, and a request may come in pieces" w
     expect process.wait_for_exit(1m) == 0
     expect events(process.stdout()) == "refused, refused, ready a, ready b"
     expect process.stdout().contains(`"line":4,"reason":"a is already in progress"`)
+  })
+}
+
+test "a refusal names its line and its field, and blank lines and unknown fields are ignored"
+    with scenarios {
+  with_site(() => {
+    scenarios.write_file("in/a.jpg", "a")
+    expect_answers(
+      "--memory 1G",
+      two_sizes,
+      [
+        `{"do":"add","upload":"a.jpg","width":32}` + "\n",
+        update("a.jpg", 0, 16),
+        "\n",
+        urgent(add("a.jpg", 32, 16), "null"),
+        delete(".work"),
+        urgent(update("a.jpg", 32, 16), "null"),
+        `{"do":"add","upload":"a.jpg","width":32,"height":16,"caption":"a cat"}` + "\n",
+      ],
+      [
+        refused(1, `"height": is needed`),
+        refused(2, `"width": must be 1 to 2147483647`),
+        refused(4, `"urgent": is null`),
+        refused(5, `"upload": must be a file name with no dot in front`),
+        failed("a", "it has no set to update"),
+        ready("a", "large:32x16 icon:16x16"),
+      ],
+    )
   })
 }

@@ -1,8 +1,8 @@
 // Runs that can't start, hang or fail.
 import exec
 import server/scenarios { CommandResult, run_command, start_command, wait }
-import ./helpers/lines { add, events, work_line }
-import ./helpers/site { files_in_out, with_site }
+import ./helpers/lines { add, events, failed, ready, two_sizes, work_line }
+import ./helpers/site { expect_answers, files_in_out, with_site }
 
 test "a resizer that can't start stops the worker, and fails no upload" with scenarios {
   with_site(() => {
@@ -31,6 +31,25 @@ test "a run that hangs is killed, and has its memory until then" with scenarios 
     wait(2.2s)
     expect events(process.stdout()) == "failed stuck, ready b"
     expect process.stdout().contains("large: the resizer took too long")
+  })
+}
+
+test "a run that hangs, or leaves an empty file or a link, fails only its own upload"
+    with scenarios {
+  names = ["stuck", "empty", "link", "a"]
+  with_site(() => {
+    for name in names { scenarios.write_file("in/{name}.jpg", name) }
+    expect_answers(
+      "--memory 1G --timeout 2s",
+      two_sizes,
+      names.map(name => add("{name}.jpg", 4000, 3000)),
+      [
+        failed("stuck", "large.jpg: the resizer took too long"),
+        failed("empty", "large.jpg is missing or empty"),
+        failed("link", "large.jpg is missing or empty"),
+        ready("a", "large:1600x1200 icon:64x64"),
+      ],
+    )
   })
 }
 

@@ -1,7 +1,8 @@
 // An update makes just the copies that a set lacks, and only so many are under way at once.
 import server/scenarios { CommandResult, read_file, run_command, start_command, wait }
 import ./helpers/lines {
-  add, delete, events, failed, large_only_line, ready, update, wider_line, work_line,
+  add, delete, deleted, events, failed, large_only_line, ready, refused, two_sizes, update,
+  wider_line, work_line,
 }
 import ./helpers/site {
   expect_answers, files_in_out, read_set, record_file, run_count, with_sets, with_site,
@@ -48,6 +49,28 @@ test "an update makes every copy again if it can't trust the set, and the next o
     expect run_command(line, input: update("a")).stdout.contains(`"kept":[]`)
     expect read_set("a")?.picture == read_file("in/a") and files_in_out() == "a/icon a/large"
     expect run_command(line, input: update("a")).stdout.contains(`"kept":["large","icon"]`)
+  })
+}
+
+test "a resizer's other files are published with a set, and its update then keeps nothing"
+    with scenarios {
+  wide = "large:1600x1200 icon:64x64"
+  tall = "large:1200x1600 icon:64x64"
+  with_site(() => {
+    for name in ["a", "untidy"] { scenarios.write_file("in/{name}.jpg", name) }
+    expect_answers(
+      "--memory 1G",
+      two_sizes,
+      [add("a.jpg", 4000, 3000), add("untidy.jpg", 3000, 4000)],
+      [ready("a", wide), ready("untidy", tall)],
+    )
+    expect read_file("out/untidy.jpg/large.jpg.cache") == "x"
+    expect_answers(
+      "--memory 1G",
+      two_sizes,
+      [update("a.jpg", 4000, 3000), update("untidy.jpg", 3000, 4000)],
+      [ready("a", wide, "large icon"), ready("untidy", tall, "")],
+    )
   })
 }
 
@@ -191,19 +214,18 @@ test "as the sizes and originals change, each update keeps just the copies that 
       ],
     )
 
-    two = "large=fit:1600x1600 icon=crop:64x64"
-    refusal = `{"event":"refused","line":2,"reason":"a.jpg is already in progress"}` + "\n"
+    refusal = refused(2, "a.jpg is already in progress")
     expect_answers(
       "--memory 1G",
-      two,
+      two_sizes,
       [a, a, add("a.jpg", 4000, 3000)],
       [refusal, ready("a", "large:1600x1200 icon:64x64")],
     )
     expect_answers(
       "--memory 1G",
-      two,
+      two_sizes,
       [b, delete("b.jpg"), b],
-      [`{"event":"deleted","upload":"b.jpg"}` + "\n", failed("b", "it has no set to update")],
+      [deleted("b"), failed("b", "it has no set to update")],
     )
   })
 }

@@ -1,6 +1,9 @@
 // An urgent add goes first, as far as --overtakes allows.
 import server/scenarios { read_file, run_command, start_command, wait }
-import ./helpers/lines { add, delete, events, failed, ready, update, urgent, wider_line, work_line }
+import ./helpers/lines {
+  add, delete, deleted, events, failed, ready, refused, two_sizes, update, urgent, wider_line,
+  work_line,
+}
 import ./helpers/site { expect_answers, files_in_out, record_file, run_count, with_sets, with_site }
 
 test "an urgent upload goes first, with the same copies and the same answer" with scenarios {
@@ -75,7 +78,6 @@ test "the mark ends with its add's answer" with scenarios {
 
 test "urgent adds are answered before earlier requests, and are refused or fail as others are"
     with scenarios {
-  two = "large=fit:1600x1600 icon=crop:64x64"
   a = add("a.jpg", 4000, 3000)
   b = add("b.jpg", 3000, 4000)
   me = add("me.jpg", 640, 480)
@@ -85,10 +87,10 @@ test "urgent adds are answered before earlier requests, and are refused or fail 
   with_site(() => {
     for name in ["a", "b", "c", "d", "me", "big"] { scenarios.write_file("in/{name}.jpg", name) }
     scenarios.write_file("in/bad.jpg", "broken")
-    expect_answers("--memory 1G", two, [a, b, urgent(me)], [me_ready, a_ready, b_ready])
+    expect_answers("--memory 1G", two_sizes, [a, b, urgent(me)], [me_ready, a_ready, b_ready])
     expect_answers(
       "--memory 1G",
-      "{two} medium=fit:800x800 small=fit:400x400",
+      "{two_sizes} medium=fit:800x800 small=fit:400x400",
       [update("a.jpg", 4000, 3000), urgent(update("b.jpg", 3000, 4000)), urgent(me)],
       [
         ready("me", "large:640x480 medium:640x480 small:400x300 icon:64x64"),
@@ -98,7 +100,7 @@ test "urgent adds are answered before earlier requests, and are refused or fail 
     )
     expect_answers(
       "--memory 1G",
-      two,
+      two_sizes,
       [a, urgent(b), urgent(add("c.jpg", 2000, 2000), "false"), urgent(add("d.jpg", 1920, 1080))],
       [
         b_ready,
@@ -108,17 +110,17 @@ test "urgent adds are answered before earlier requests, and are refused or fail 
       ],
     )
 
-    refusal = `{"event":"refused","line":3,"reason":"b.jpg is already in progress"}` + "\n"
-    expect_answers("--memory 1G", two, [a, b, urgent(b)], [refusal, a_ready, b_ready])
+    refusal = refused(3, "b.jpg is already in progress")
+    expect_answers("--memory 1G", two_sizes, [a, b, urgent(b)], [refusal, a_ready, b_ready])
     expect_answers(
       "--memory 1G",
-      two,
+      two_sizes,
       [a, urgent(me), urgent(delete("me.jpg"), `"yes"`), me],
-      [`{"event":"deleted","upload":"me.jpg"}` + "\n", a_ready, me_ready],
+      [deleted("me"), a_ready, me_ready],
     )
     expect_answers(
       "--memory 1G",
-      two,
+      two_sizes,
       [a, urgent(add("big.jpg", 40000, 9000)), urgent(add("bad.jpg", 800, 600)), urgent(me)],
       [
         failed("big", "a copy needs 1459081216 bytes, and the budget is 1073741824"),

@@ -16,6 +16,9 @@ pub const wider_line = work_line + " --size medium=fit:100x100"
 // b only loses icon, and c needs nothing.
 pub const moved_line = large_only_line + " --size medium=fit:100x100 --memory 1M"
 
+// For a photo of 4000x3000, these come to large:1600x1200 and icon:64x64.
+pub const two_sizes = "large=fit:1600x1600 icon=crop:64x64"
+
 pub fn line_with(options: Str, sizes: Str) -> Text {
   size_options = sizes.words().map(size => "--size {size}").join(" ")
   "work --originals in --out out --resizer resize --jobs 1 {options} {size_options}"
@@ -61,5 +64,11 @@ pub fn ready(name: Str, copies: Str, kept: Str? = none) -> Text {
 pub fn failed(name: Str, reason: Str) -> Text {
   "\{\"event\":\"failed\",\"upload\":\"{name}.jpg\",\"reason\":\"{reason}\"}\n"
 }
+
+pub fn refused(line: Int, reason: Str) -> Text {
+  "\{\"event\":\"refused\",\"line\":{line},\"reason\":{json.quote(reason)}}\n"
+}
+
+pub fn deleted(name: Str) -> Text { "\{\"event\":\"deleted\",\"upload\":\"{name}.jpg\"}\n" }
 
 pub const changed_in_add = "its original changed during the add"

@@ -18,8 +18,12 @@ fn fake_resize() -> u8 {
   if picture == "stuck" or (picture == "broken" and size == "10x10") { hang() }
   if tasks.sleep(1s) is not :woke or picture == "broken" { return 3 }
   if picture == "pinned" { pin_beside("{target}") }
-  if picture != "blank" {
-    io.save("{target}", "{picture} > {cut} {size}", durable: false)
+  if picture == "untidy" { io.save("{target}.cache", "x", durable: false) }
+  match picture {
+    "blank" => {}
+    "empty" => io.save("{target}", "", durable: false)
+    "link" => file_details.make_symlink("nowhere", "{target}")
+    else => io.save("{target}", "{picture} > {cut} {size}", durable: false)
   }
 
   0
