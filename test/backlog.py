@@ -4,28 +4,19 @@ import collections
 import json
 import os
 import signal
-import subprocess
-from pathlib import Path
+
+from harness import adds, command, deletes, start, write_echo_resizer
 
 signal.alarm(120)  # A worker that waits for its answers to be read would hang this script.
 os.mkdir("in")
-Path("resize").write_text('#!/bin/sh\necho "$3 $4" > "$2"\n')
-os.chmod("resize", 0o755)
+write_echo_resizer()
 
+dropped = [f"dropped{n}" for n in range(10_000)]
+lines = "".join(adds([f"kept{n}"], 16_000 if n % 10 == 0 else 64) for n in range(300))
+lines += adds(dropped, 16_000) + deletes(dropped) + adds(["largest"], 2**31 - 1)
 
-def add(name, side):
-    return {"do": "add", "upload": name, "width": side, "height": side}
-
-
-requests = [add(f"kept{n}", 16_000 if n % 10 == 0 else 64) for n in range(300)]
-requests += [add(f"dropped{n}", 16_000) for n in range(10_000)]
-requests += [{"do": "delete", "upload": f"dropped{n}"} for n in range(10_000)]
-requests += [add("largest", 2**31 - 1)]
-
-command = [os.environ["PROGRAM"], "work", "--originals=in", "--out=out", "--memory=1G"]
-command += ["--resizer=./resize", "--size=large=fit:800x800", "--size=icon=crop:32x32"]
-with subprocess.Popen(command, stdin=subprocess.PIPE, stdout=subprocess.PIPE, text=True) as worker:
-    worker.stdin.writelines(json.dumps(request) + "\n" for request in requests)
+with start(command(["large=fit:800x800", "icon=crop:32x32"])) as worker:
+    worker.stdin.write(lines)
     worker.stdin.close()
     last_events = {answer["upload"]: answer["event"] for answer in map(json.loads, worker.stdout)}
 

@@ -3,31 +3,23 @@
 import json
 import os
 import signal
-import subprocess
 import time
 from pathlib import Path
 
+from harness import adds, command, deletes, input_file, start, write_echo_resizer
+
 signal.alarm(400)
 os.mkdir("in")
-Path("resize").write_text("""#!/bin/sh
-case "$1" in */hangs) exec sleep 500 ;; esac
-echo "$3 $4" > "$2"
-""")
-os.chmod("resize", 0o755)
+write_echo_resizer('case "$1" in */hangs) exec sleep 500 ;; esac')
 
 sets = [f"set{n}" for n in range(20_000)]
 for name in sets:
     os.makedirs(f"out/{name}")
     Path("out", name, "large").touch()
 
-requests = [{"do": "add", "upload": name, "width": 99, "height": 99} for name in ("hangs", "quick")]
-requests += [{"do": "delete", "upload": name} for name in sets]
-requests += [{"do": "add", "upload": "urgent", "width": 99, "height": 99, "urgent": True}]
-Path("requests").write_text("\n".join(map(json.dumps, requests)))
-
-command = [os.environ["PROGRAM"], "work", "--originals=in", "--out=out", "--memory=1G"]
-command += ["--resizer=./resize", "--timeout=1s", "--size=large=fit:50x50", "--size=icon=crop:9x9"]
-with open("requests") as file, subprocess.Popen(command, stdin=file, stdout=subprocess.PIPE) as worker:
+lines = adds(["hangs", "quick"], 99) + deletes(sets) + adds(["urgent"], 99, urgent=True)
+impatient = command(["large=fit:50x50", "icon=crop:9x9"], "--timeout=1s")
+with input_file(lines) as file, start(impatient, stdin=file) as worker:
     answers = [{**json.loads(line), "at": time.monotonic()} for line in worker.stdout]
 
 assert worker.returncode == 0

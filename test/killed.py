@@ -1,6 +1,5 @@
 #!/usr/bin/env python3
 """Kills the built program with SIGKILL in the middle of a real run, and then starts it again."""
-import json
 import os
 import select
 import signal
@@ -9,12 +8,14 @@ import sys
 import time
 from pathlib import Path
 
+from harness import adds, command, start, work, write_resizer
+
 signal.alarm(120)
 os.mkdir("in")
 
 # For the upload "slow", it leaves a helper in a session of its own, which writes the target once
 # the file "go" exists. For any other, it makes its copy, and then lets such a helper write.
-Path("resize").write_text(f"""#!{sys.executable}
+write_resizer(f"""#!{sys.executable}
 import os, signal, sys, time
 from pathlib import Path
 
@@ -41,20 +42,13 @@ else:
     Path("go").touch()
     wait_for("tried")
 """)
-os.chmod("resize", 0o755)
-
-command = [os.environ["PROGRAM"], "work", "--originals=in", "--out=out", "--memory=1G"]
-command += ["--resizer=./resize", "--size=a=fit:9x9"]
-
-
-def add(name):
-    return json.dumps({"do": "add", "upload": name, "width": 10, "height": 10}) + "\n"
+one_size = command(["a=fit:9x9"])
 
 
 def start_slow_run():
     """Returns the worker, and handles on its run's watcher, the run and its helper."""
-    worker = subprocess.Popen(command, stdin=subprocess.PIPE, stderr=subprocess.DEVNULL, text=True)
-    worker.stdin.write(add("slow"))
+    worker = start(one_size, stderr=subprocess.DEVNULL)
+    worker.stdin.write(adds(["slow"]))
     worker.stdin.close()
     while not os.path.exists("pids"):
         time.sleep(0.01)
@@ -81,8 +75,8 @@ signal.pidfd_send_signal(watcher, signal.SIGKILL)
 worker.kill()
 worker.wait()
 assert not ends(helper, 0.2)
-answer = subprocess.check_output(command, input=add("next"), text=True)
-assert json.loads(answer)["event"] == "ready"
+[answer] = work(one_size, adds(["next"]))
+assert answer["event"] == "ready"
 assert ends(run) and ends(helper) and os.path.exists("tried")
 assert Path("out/next/a").read_text() == "next", "an earlier worker's run wrote into this set"
 assert os.listdir("out") == ["next"]

@@ -1,9 +1,9 @@
 #!/usr/bin/env python3
 """Runs the built program with the example resizer, and checks what each copy really shows."""
-import json
 import os
-import subprocess
 from pathlib import Path
+
+from harness import command, requests, work
 
 resizer = Path(__file__).resolve().parent.parent / "examples/resize_ppm.py"
 sizes = ["large=fit:120x120", "square=crop:40x40", "icon=crop:10x10"]
@@ -24,24 +24,28 @@ expected = {
 
 # A pixel's red and green are its x and y, so a copy's pixels say where they came from.
 os.mkdir("in")
-requests = ""
 for name, (width, height) in uploads.items():
     pixels = b"".join(bytes([x, y, 0]) for y in range(height) for x in range(width))
     Path("in", name).write_bytes(b"P6 %d %d 255\n" % (width, height) + pixels)
-    requests += json.dumps({"do": "add", "upload": name, "width": width, "height": height}) + "\n"
 
-command = [os.environ["PROGRAM"], "work", "--originals=in", "--out=out", "--memory=64M"]
-command += [f"--resizer={resizer}"] + [f"--size={size}" for size in sizes]
+
+def ask(action):
+    lines = "".join(
+        requests(action, [name], width=width, height=height)
+        for name, (width, height) in uploads.items()
+    )
+    return work(command(sizes, memory="64M", resizer=resizer), lines, timeout=60)
+
 
 # The second time, each set replaces an earlier one.
 for _ in range(2):
-    output = subprocess.check_output(command, input=requests, text=True, timeout=60)
+    answers = ask("add")
     announced = {
         f"{answer['upload']}/{copy['file']}": (copy["width"], copy["height"])
-        for answer in map(json.loads, output.splitlines())
+        for answer in answers
         for copy in answer["copies"]
     }
-    assert announced == {name: copy[:2] for name, copy in expected.items()}, output
+    assert announced == {name: copy[:2] for name, copy in expected.items()}, answers
     assert sorted(os.listdir("out")) == sorted(uploads)
 
 
@@ -62,7 +66,6 @@ for left_over in "large", "square", "icon":
     for name in expected:
         if not name.endswith(left_over):
             os.remove(f"out/{name}")
-    updates = requests.replace('"add"', '"update"')
-    output = subprocess.check_output(command, input=updates, text=True, timeout=60)
-    assert [json.loads(line)["kept"] for line in output.splitlines()] == [[left_over]] * 3, output
+    answers = ask("update")
+    assert [answer["kept"] for answer in answers] == [[left_over]] * 3, answers
     check_pixels()

@@ -3,28 +3,23 @@
 import json
 import os
 import signal
-import subprocess
 from pathlib import Path
+
+from harness import adds, command, deletes, start, write_echo_resizer
 
 signal.alarm(120)
 os.mkdir("in")
 
 # No run ends until every request has been read, so the order doesn't depend on the sender's speed.
-Path("resize").write_text("""#!/bin/sh
-until [ -e go ]; do sleep 0.05; done
-echo "$3 $4" > "$2"
-""")
-os.chmod("resize", 0o755)
+write_echo_resizer("until [ -e go ]; do sleep 0.05; done")
 
-command = [os.environ["PROGRAM"], "work", "--originals=in", "--out=out", "--memory=1G", "--jobs=1"]
-command += ["--resizer=./resize"] + [f"--size={n}=fit:{n}x{n}" for n in (800, 400, 200, 100)]
+sizes = [f"{n}=fit:{n}x{n}" for n in (800, 400, 200, 100)]
 imported = [f"photo{n}" for n in range(10_000)]
 urgent = [f"me{n}" for n in range(6)]
 
-with subprocess.Popen(command, stdin=subprocess.PIPE, stdout=subprocess.PIPE, text=True) as worker:
-    def send(action, names, **fields):
-        requests = ({"do": action, "upload": name, **fields} for name in names)
-        worker.stdin.writelines(json.dumps(request) + "\n" for request in requests)
+with start(command(sizes, "--jobs=1")) as worker:
+    def send(lines):
+        worker.stdin.write(lines)
         worker.stdin.flush()
 
     def next_answers(event, count):
@@ -32,15 +27,15 @@ with subprocess.Popen(command, stdin=subprocess.PIPE, stdout=subprocess.PIPE, te
         assert all(answer["event"] == event for answer in answers), answers
         return [answer["upload"] for answer in answers]
 
-    send("add", imported, width=900, height=900)
-    send("add", urgent, width=900, height=900, urgent=True)
-    send("delete", ["marker"])
+    send(adds(imported, 900))
+    send(adds(urgent, 900, urgent=True))
+    send(deletes(["marker"]))
     assert next_answers("deleted", 1) == ["marker"]
     Path("go").touch()
 
     # Five sets of four copies use up the import's 20 overtakes, so the sixth waits behind it.
     assert next_answers("ready", 25) == urgent[:5] + imported[:20]
-    send("delete", imported)
+    send(deletes(imported))
     worker.stdin.close()
     rest = [json.loads(line) for line in worker.stdout]
 
