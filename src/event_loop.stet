@@ -1,9 +1,12 @@
-// Waits for requests and for runs to end, at the same time.
+// Drives the worker in rounds. A round waits until a request comes or a run ends, and stops any run
+// that's overdue meanwhile. Then it takes the requests, deals with the runs that have ended, begins
+// updates, starts runs and prints the answers. pacing.stet says how much of each one round may do.
 import io
 import queue
 import streams
 import system
 import tasks
+import ./pacing { Pace }
 import ./worker { Worker }
 
 // Works until the input has ended and every request has its answer, or until it's canceled.
@@ -40,17 +43,18 @@ fn work_and_print(edit work: Worker) {
 fn handle_events(edit work: Worker, print: fn(take Text)) {
   proved require work.uploads.has_lost_no_job()
 
-  var lines = streams.LineReader.new(system.no_limit), has_input_ended = false
-  var chunk = List<u8>(), has_lines_left = false
-  var last_pause = Clock.monotonic()
-  while not (has_input_ended and not has_lines_left and work.is_idle()) {
-    is_busy = has_lines_left or work.has_work_in_hand()
-    patience = if is_busy { short_wait(edit last_pause) } else { forever }
+  var lines = streams.LineReader.new(system.no_limit), chunk = List<u8>(), has_input_ended = false
+  var pace = Pace.new(Clock.monotonic())
+  while not has_input_ended or pace.was_cut_short() or not work.is_idle() {
     began_waiting = Clock.monotonic()
+    patience = pace.next_wait(began_waiting, work.can_begin_update())
+
+    // If the time for deletes ran out, the last chunk may still have lines.
+    wants_input = not has_input_ended and pace.has_time_for_deletes()
     (_, _, input) = tasks.race(
       () => work.wait_for_run(),
       () => tasks.sleep(patience),
-      () => next_input(is_wanted: not has_input_ended and not has_lines_left),
+      () => next_input(wants_input),
     )
     match take input {
       :bytes(bytes) => chunk = bytes
@@ -59,18 +63,19 @@ fn handle_events(edit work: Worker, print: fn(take Text)) {
       :failed(e) => fail e
     }
 
-    work.begin_round(waited: Clock.monotonic() - began_waiting)
+    pace.begin_round(Clock.monotonic() - began_waiting, work.has_held_updates())
 
     // Requests come first, so that a delete wins over a last run that ended in the same round.
-    while work.can_take_line() and lines.next_from_buffer(edit chunk, has_input_ended) {
-      work.handle_line(lines.number, lines.line())
-      work.begin_updates()
+    while pace.has_time_for_deletes() and lines.next_from_buffer(edit chunk, has_input_ended) {
+      began = Clock.monotonic()
+      was_delete = work.handle_line(lines.number, lines.line())
+      if was_delete { pace.count_delete(Clock.monotonic() - began) }
+      begin_updates(edit work, edit pace)
     }
 
-    has_lines_left = not work.can_take_line()
     work.handle_ended_runs()
-    work.begin_updates()
-    work.start_runs()
+    begin_updates(edit work, edit pace)
+    start_runs(edit work, edit pace)
 
     // A cancel makes file calls fail, and the uploads mustn't be blamed for that.
     if tasks.is_canceled() { return }
@@ -78,13 +83,25 @@ fn handle_events(edit work: Worker, print: fn(take Text)) {
   }
 }
 
-// Work that's in hand needn't wait for an event. But a wait for the runs that's canceled at once
-// may not get to their timeouts, so now and then it's given a moment.
-fn short_wait(edit last_pause: MonotonicTime) -> Duration {
-  now = Clock.monotonic()
-  if now - last_pause < 50ms { return 0s }
-  last_pause = now
-  1ms
+fn begin_updates(edit work: Worker, edit pace: Pace) {
+  proved require work.uploads.has_lost_no_job()
+  claim work.uploads.has_lost_no_job()
+
+  // After a signal no set can be read, and each try would give up another update.
+  while work.can_begin_update() and pace.may_begin_update() and not tasks.is_canceled() {
+    has_ended = work.begin_next_update()
+    if has_ended { pace.count_quick_update() }
+  }
+}
+
+fn start_runs(edit work: Worker, edit pace: Pace) {
+  proved require work.uploads.has_lost_no_job()
+  claim work.uploads.has_lost_no_job()
+
+  // After a signal no run can start, and each try would give up another upload.
+  while pace.may_start_job() and not tasks.is_canceled() and work.start_next_run() {
+    pace.count_start()
+  }
 }
 
 type Input = bytes(List<u8>) | ended | nothing | failed(io.Error)

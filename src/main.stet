@@ -66,8 +66,8 @@ claim never uses Schedule.finish except [Worker.start_next_run, Worker.handle_en
 claim never uses Uploads.mark_made except [Worker.handle_ended_runs]
 
 // So nothing but a request can bring a deleted upload back.
-claim never uses Uploads.add except [Worker.handle_line, Worker.begin_updates]
-claim never uses Worker.begin_update except [Worker.begin_updates]
+claim never uses Uploads.add except [Worker.handle_line, Worker.begin_next_update]
+claim never uses Worker.begin_update except [Worker.begin_next_update]
 claim never uses Held.push except [Worker.handle_line]
 
 // So only a request to delete a set unpublishes it.

@@ -1,7 +1,6 @@
-// Acts on each request from the site and on each run that ends.
+// Acts on each request from the site and on each run that ends. The event loop says when.
 import children { Children }
 import exec
-import tasks
 import ./folders { Folders, FoundSet, log_leftovers }
 import ./geometry { Dimensions }
 import ./held { Held }
@@ -15,27 +14,10 @@ import ./uploads { Kind, Upload, Uploads }
 
 pub type UpdateCount = Int where it >= 1
 
-// An update that needs no run makes room at once, so the limit alone would let thousands begin in a
-// row, while requests and runs went unattended. This many may end so in one round of events.
-const quick_update_burst = 16
-
-// A delete waits for the disk, so deletes may take only so much of a round. That's long after a
-// quiet spell, so that a few requests which are sent together are taken together, and short in a
-// flood.
-const most_delete_time = 200ms
-const least_delete_time = 2ms
-
-// A job that fails as it's to start frees its slot at once, so a whole backlog could fail in a row,
-// as when --originals goes away. This many jobs may be tried in one round.
-const start_burst = 100
-
 pub type Worker {
   pub readonly uploads: Uploads,
   held: Held = Held.new(),
   max_updates: UpdateCount,
-  quick_updates_left: Size = quick_update_burst,
-  delete_time_left: Duration = most_delete_time,
-  may_start_more: Bool = false,
   folders: Folders,
   resizer: Resizer,
   runs: Children<Job>,
@@ -63,11 +45,8 @@ pub fn Worker.new(
   }
 }
 
-pub fn Worker.is_idle(self) -> Bool {
-  @runs.is_empty() and @held.is_empty() and not @may_start_more
-}
-
-pub fn Worker.has_work_in_hand(self) -> Bool { @may_start_more or @can_begin_update() }
+pub fn Worker.is_idle(self) -> Bool { @runs.is_empty() and @held.is_empty() }
+pub fn Worker.has_held_updates(self) -> Bool { not @held.is_empty() }
 pub fn Worker.wait_for_run(edit self) { @runs.wait() }
 pub fn Worker.take_answers(edit self) -> List<Answer> { replace(edit @answers, []) }
 
@@ -77,7 +56,8 @@ pub fn Worker.shut_down(edit self) {
   as_cleanup(() => @folders.remove_all_drafts())
 }
 
-pub fn Worker.handle_line(edit self, number: Size, line: [u8]) {
+// Returns true if the line was a delete.
+pub fn Worker.handle_line(edit self, number: Size, line: [u8]) -> Bool {
   claim if (old @uploads).has_lost_no_job() { @uploads.has_lost_no_job() }
 
   // No request is passed over.
@@ -122,23 +102,22 @@ pub fn Worker.handle_line(edit self, number: Size, line: [u8]) {
     last messages.parse_request returned :delete(named) and named.upload == name
   }
 
-  if line.trim().is_empty() { return }
-  request = messages.parse_request(line) catch e { return @refuse(number, "{e}") }
+  if line.trim().is_empty() { return false }
+  request = messages.parse_request(line) catch e {
+    @refuse(number, "{e}")
+    return false
+  }
+
   match request {
     :add(new) if not @uploads.is_adding(new.upload) => @add(new)
     :update(new) if not @is_in_progress(new.upload) => @held.push(new)
     :add(Addition { upload, .. }) | :update(NewUpload { upload, .. }) =>
       @refuse(number, "{upload} is already in progress")
-    :delete(named) => {
-      began = Clock.monotonic()
-      @delete(named.upload)
-      @delete_time_left -= Clock.monotonic() - began
-    }
+    :delete(named) => @delete(named.upload)
   }
-}
 
-// If not, the runs are due a turn, and the next line waits for the next round.
-pub fn Worker.can_take_line(self) -> Bool { @delete_time_left > 0s }
+  request is :delete(_)
+}
 
 fn Worker.is_in_progress(self, name: UploadName) -> Bool {
   @uploads.id_of(name) is not none or @held.has(name)
@@ -156,12 +135,13 @@ fn Worker.add(edit self, new: Addition) {
   }
 }
 
-fn Worker.can_begin_update(self) -> Bool {
+pub fn Worker.can_begin_update(self) -> Bool {
   not @held.is_empty() and @uploads.updates.size < @max_updates
 }
 
-pub fn Worker.begin_updates(edit self) {
-  proved require @uploads.has_lost_no_job()
+// Returns true if the update has ended already, as when it needed no run.
+pub fn Worker.begin_next_update(edit self) -> Bool {
+  proved require @can_begin_update() and @uploads.has_lost_no_job()
   claim @uploads.has_lost_no_job()
 
   // Only the update that has been held longest begins, and only while there's room.
@@ -171,19 +151,9 @@ pub fn Worker.begin_updates(edit self) {
       and state.uploads.updates.size < state.max_updates
   }
 
-  // After a signal no set can be read, and each try would give up another update.
-  while @can_begin_update() and @quick_updates_left > 0 and not tasks.is_canceled() {
-    request = @held.pop() else panic("an update is held")
-    @begin_update(request)
-    if @uploads.id_of(request.upload) is none { @quick_updates_left -= 1 }
-  }
-}
-
-pub fn Worker.begin_round(edit self, waited: Duration) {
-  // Rounds are kept shortest while updates are held, since an add may be far behind them in the
-  // input.
-  @quick_updates_left = if @held.is_empty() { quick_update_burst } else { 1 }
-  @delete_time_left = min(max(@delete_time_left + waited, least_delete_time), most_delete_time)
+  request = @held.pop() else panic("an update is held")
+  @begin_update(request)
+  @uploads.id_of(request.upload) is none
 }
 
 fn Worker.begin_update(edit self, new: NewUpload) {
@@ -289,20 +259,11 @@ fn Worker.delete(edit self, name: UploadName) {
   @answers.push(:deleted(Named { upload: name }))
 }
 
-pub fn Worker.start_runs(edit self) {
+// Returns false if the schedule admits no job.
+pub fn Worker.start_next_run(edit self) -> Bool {
   // So no upload is overtaken without that being counted.
   proved require @uploads.has_lost_no_job()
   claim @uploads.has_lost_no_job()
-
-  // After a signal no run can start, and each try would give up another upload.
-  var tries = 0
-  while tries < start_burst and not tasks.is_canceled() and @start_next_run() { tries += 1 }
-  @may_start_more = tries == start_burst
-}
-
-// Returns false if the schedule admits no job.
-fn Worker.start_next_run(edit self) -> Bool {
-  claim if (old @uploads).has_lost_no_job() { @uploads.has_lost_no_job() }
 
   // Each run is of one job that the schedule has just admitted, at the estimate for its step. It
   // does that step of an upload that's in progress, from a source that has been made.
