@@ -35,7 +35,7 @@ import ./uploads { Upload }
 // worker can't write into this one's drafts.
 pub type Folders { originals: Path, out: Path, session: Int, _lock: io.Lock }
 
-// Takes over `out` until the result is dropped, and clears away the drafts of an earlier worker.
+// Takes over `out` until the result is dropped, and clears away an earlier worker's leftovers.
 pub fn Folders.open(originals: Path, out: Path) -> Folders {
   claim if succeeds {
     identical(result.originals, originals) and identical(result.out, out)
@@ -62,7 +62,7 @@ pub fn Folders.open(originals: Path, out: Path) -> Folders {
   }
 
   opened = Folders { originals, out, session: clock.random_id(Int.max_value()), _lock: lock }
-  opened.remove_all_drafts()
+  opened.remove_all_leftovers()
   opened
 }
 

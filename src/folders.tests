@@ -169,7 +169,7 @@ test "whichever call fails in a delete, sending it again leaves no copy" (
   set_time_limit(120s)
   site = open_site()
   site.publish(draft(site, ["L", "S"]))
-  if is_full { site.remove_all_drafts() }
+  if is_full { site.remove_all_leftovers() }
   calls = each(0..=120)
   Fs.failing_calls = [calls]
   if not try_delete(site, is_full) {
@@ -217,7 +217,7 @@ test "whatever is stuck, and however full the disk, the site shows what was last
   site = open_site()
   for id, change in changes.first_items(8) {
     if change is :restart {
-      site.remove_all_drafts()
+      site.remove_all_leftovers()
       continue
     }
 
@@ -404,7 +404,7 @@ fn try_delete(site: Folders, is_full: Bool) -> Bool {
 test "a set is deleted from a disk that has no room for a folder" {
   site = site_with_set()
   site.remove_drafts("a.png", 0)
-  if each(true, false) { site.remove_all_drafts() }
+  if each(true, false) { site.remove_all_leftovers() }
   expect try_delete(site, is_full: true)
   expect io.list_names("out").all(name => name == work_name) and Fs.files.keys() == ["in/a.png"]
 }
@@ -412,13 +412,13 @@ test "a set is deleted from a disk that has no room for a folder" {
 test "whenever the power fails on a full disk, a set goes all at once, and no copy of it stays" {
   site = open_site()
   site.publish(draft(site, ["L", "S"]))
-  site.remove_all_drafts()
+  site.remove_all_leftovers()
   changes = each(0..=16)
   Fs.power_loss_after = changes
   is_deleted = try_delete(site, is_full: true)
   if changes == 16 { expect is_deleted }  // So the cuts reach every change.
   Disk.restart(each(0..10))
-  site.remove_all_drafts()  // as the next worker does
+  site.remove_all_leftovers()  // as the next worker does
   if visible_set() == "no set" {
     expect Fs.files.is_empty()
   } else {
@@ -430,7 +430,7 @@ test "a set that's stuck after a delete on a full disk holds up no later one, of
   site = open_site()
   for id in 0..3 {
     site.publish(draft(site, ["L", "S"], id))
-    site.remove_all_drafts()
+    site.remove_all_leftovers()
     pin("out/a.png")
     expect not try_delete(site, is_full: true) and visible_set() == "no set"
   }

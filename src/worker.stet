@@ -53,7 +53,7 @@ pub fn Worker.take_answers(edit self) -> List<Answer> { replace(edit @answers, [
 // Stops the runs and removes their drafts, even after a signal. Their uploads get no answer.
 pub fn Worker.shut_down(edit self) {
   @runs.stop_all()
-  as_cleanup(() => @folders.remove_all_drafts())
+  as_cleanup(() => @folders.remove_all_leftovers())
 }
 
 // Returns true if the line was a delete.

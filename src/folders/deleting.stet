@@ -15,9 +15,10 @@ pub fn Folders.unpublish(self, name: UploadName, spared: [Int]) {
 
   // And nothing of it is left in the trash, from this try or an earlier one.
   claim if succeeds {
-    Folders.remove_leftovers(_, name, spared) returned _ and after io.rename(_, _, _) returned _ {
-      Folders.remove_leftovers(_, name, spared) returned _
-    }
+    Folders.remove_leftovers_of(_, name, spared) returned _
+      and after io.rename(_, _, _) returned _ {
+        Folders.remove_leftovers_of(_, name, spared) returned _
+      }
   }
 
   // An earlier try may have moved the set, and been stopped before it synced or removed it.
@@ -27,32 +28,21 @@ pub fn Folders.unpublish(self, name: UploadName, spared: [Int]) {
     io.sync(@out)
   }
 
-  @remove_leftovers(name, spared)
+  @remove_leftovers_of(name, spared)
 }
 
 spec fn is_absent(path: Path) -> Bool {
   any io.exists(asked) returned false { identical(asked, path) }
 }
 
-// Goes on past what can't be removed, and then fails.
-fn Folders.remove_leftovers(self, name: UploadName, spared: [Int]) {
-  claim if succeeds {
-    Folders.clear_workspace(_, name, spared) returned _
-      and (is_absent(@spare_trash(name)) or is_removed(@spare_trash(name)))
-  }
-
-  spare = @spare_trash(name)
-  var failure: io.Error? = none
-  if io.exists(spare) {
-    io.remove_tree(spare) catch e { failure = e }
-  }
-
-  @clear_workspace(name, spared)
-  if failure is some(e) { fail e }
-}
-
-fn Folders.clear_workspace(self, name: UploadName, spared: [Int]) {
+// Empties a name's spare trash and its workspace, apart from the drafts of the uploads in `spared`.
+// It removes all that it can before it fails.
+fn Folders.remove_leftovers_of(self, name: UploadName, spared: [Int]) {
   // It succeeds only if all else that was there has been removed.
+  claim if succeeds {
+    is_absent(@spare_trash(name)) or is_removed(@spare_trash(name))
+  }
+
   claim if succeeds {
     is_absent(@workspace(name)) or any io.list_names(listed) returned entries {
       identical(listed, @workspace(name))
@@ -60,38 +50,51 @@ fn Folders.clear_workspace(self, name: UploadName, spared: [Int]) {
     }
   }
 
+  has_spare_trash = io.exists(@spare_trash(name))
+  spare_failures = if has_spare_trash { remove_each(@out, [spare_trash_name(name)]) } else { [] }
   workspace = @workspace(name)
-  if not io.exists(workspace) { return }
-  entries = io.list_names(workspace)
-  var failure: io.Error? = none
-  for done, entry in entries {
-    invariant if failure is none {
-      every earlier in entries[..done] { @is_dealt_with(name, earlier, spared) }
-    }
-
-    if spared.any(id => @drafts_name(id) == entry) { continue }
-    io.remove_tree(below(workspace, entry)) catch e { failure = e }
+  if io.exists(workspace) {
+    unwanted =
+      io.list_names(workspace).filter(entry => not spared.any(id => @drafts_name(id) == entry))
+    if remove_each(workspace, unwanted).last() is some(e) { fail e }
+    _ = io.remove_folder_if_empty(workspace, durable: false)
   }
 
-  if failure is some(e) { fail e }
-  _ = io.remove_folder_if_empty(workspace, durable: false)
+  if spare_failures.last() is some(e) { fail e }
 }
 
 spec fn Folders.is_dealt_with(self, name: UploadName, entry: Str, spared: [Int]) -> Bool {
   (any id in spared { @drafts_name(id) == entry }) or is_removed(below(@workspace(name), entry))
 }
 
-spec fn is_removed(path: Path) -> Bool {
-  any io.remove_tree(removed, _) returned _ { identical(removed, path) }
+// Removes every name's drafts and trash, and logs what it can't. No run may be going.
+pub fn Folders.remove_all_leftovers(self) {
+  for e in remove_each(@out, [work_name]) { log_leftovers(e) }
+  names = io.list_names(@out) catch e { return log_leftovers(e) }
+  spare = names.filter(name => name.starts_with(spare_trash_prefix))
+  for e in remove_each(@out, spare) { log_leftovers(e) }
 }
 
-pub fn Folders.remove_all_drafts(self) {
-  io.remove_tree(@work()) catch e { log_leftovers(e) }
-  names = io.list_names(@out) catch e { return log_leftovers(e) }
-  for name in names {
-    if not name.starts_with(spare_trash_prefix) { continue }
-    io.remove_tree(below(@out, name)) catch e { log_leftovers(e) }
+// Goes on past the entries that can't be removed, and returns their failures.
+fn remove_each(folder: Path, entries: [Text]) -> List<io.Error> {
+  claim if result.is_empty() {
+    every entry in entries { is_removed(below(folder, entry)) }
   }
+
+  var failures = List<io.Error>()
+  for done, entry in entries {
+    invariant if failures.is_empty() {
+      every earlier in entries[..done] { is_removed(below(folder, earlier)) }
+    }
+
+    io.remove_tree(below(folder, entry)) catch e { failures.push(e) }
+  }
+
+  failures
+}
+
+spec fn is_removed(path: Path) -> Bool {
+  any io.remove_tree(removed, _) returned _ { identical(removed, path) }
 }
 
 // Leftovers only take up space. A delete of their name tries again, and so does the next worker.

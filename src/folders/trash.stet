@@ -17,9 +17,11 @@ fn Folders.make_trash(self, name: UploadName) -> Path {
 }
 
 // Where a set goes if the disk has no room for its workspace. Moving it here takes no new folder.
+fn Folders.spare_trash(self, name: UploadName) -> Path { below(@out, spare_trash_name(name)) }
+
 // An upload's name may already be as long as a name can be, so this has its hash.
-fn Folders.spare_trash(self, name: UploadName) -> Path {
-  below(@out, spare_trash_prefix + siphash.siphash([0; 16], name.bytes).hex(16))
+fn spare_trash_name(name: UploadName) -> Text {
+  spare_trash_prefix + siphash.siphash([0; 16], name.bytes).hex(16)
 }
 
 spec fn Folders.is_trash_of(self, path: Path, name: UploadName) -> Bool {
