@@ -1,8 +1,8 @@
 // The updates that haven't begun. Each has a ticket, so that one can be canceled without a search.
-import ./messages { NewUpload }
+import ./messages { Submission }
 
 pub type Held {
-  pub readonly by_ticket: Map<Int, NewUpload> = Map(),
+  pub readonly by_ticket: Map<Int, Submission> = Map(),
   tickets: Map<Text, Int> = Map(),
   first_ticket: Int = 0,
   next_ticket: Int = 0,
@@ -19,7 +19,7 @@ pub fn Held.new() -> Held { Held {} }
 pub fn Held.is_empty(self) -> Bool { @by_ticket.is_empty() }
 pub fn Held.has(self, name: Str) -> Bool { @tickets.has(name) }
 
-pub fn Held.push(edit self, request: NewUpload) {
+pub fn Held.push(edit self, request: Submission) {
   require not @has(request.upload)
 
   // It goes behind all the others, which stay.
@@ -42,7 +42,7 @@ pub fn Held.cancel(edit self, name: Str) {
   if @tickets.swap_remove(name) is some(ticket) { @by_ticket.swap_remove(ticket) }
 }
 
-pub fn Held.pop(edit self) -> NewUpload? {
+pub fn Held.pop(edit self) -> Submission? {
   claim (result is none) == (old self).is_empty()
 
   // It's the one that came first, and the others stay.

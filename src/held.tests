@@ -1,3 +1,5 @@
+import ./geometry { Dimensions }
+
 type Name = Int where 0 <= it <= 3
 type Change = push(Name) | cancel(Name) | pop
 
@@ -6,7 +8,7 @@ test "held updates come out as from a plain list" (changes: List<Change>) {
   for change in changes {
     match change {
       :push(name) => if not plain.has("{name}") {
-        held.push(NewUpload { upload: "{name}", width: 1, height: 1 })
+        held.push(Submission { upload: "{name}", original: Dimensions { width: 1, height: 1 } })
         plain.push("{name}")
       }
       :cancel(name) => {

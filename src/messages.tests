@@ -1,12 +1,14 @@
+const original = Dimensions { width: 4, height: 3 }
+
 test "a request adds an upload or deletes one" {
   expect parse_request(`{"do":"add","upload":"my cat.jpg","width":4,"height":3}`)
-    == :add(Addition { upload: "my cat.jpg", width: 4, height: 3 })
-  expect parse_request(`{"do":"delete","upload":"a"}`) == :delete(Named { upload: "a" })
+    == :add(Submission { upload: "my cat.jpg", original }, false)
+  expect parse_request(`{"do":"delete","upload":"a"}`) == :delete("a")
 }
 
 test "an update's fields are checked as an add's are" {
   expect parse_request(`{"do":"update","upload":"a","width":4,"height":3}`)
-    == :update(NewUpload { upload: "a", width: 4, height: 3 })
+    == :update(Submission { upload: "a", original })
   fields = each(
     `"upload":"a","width":4`,
     `"upload":"a","width":0,"height":3`,
@@ -18,16 +20,15 @@ test "an update's fields are checked as an add's are" {
 test "an add is urgent only if it says so" {
   (field, urgent) = each(("", false), (`,"urgent":false`, false), (`,"urgent":true`, true))
   expect parse_request(`{"do":"add","upload":"a","width":4,"height":3` + field + `}`)
-    == :add(Addition { upload: "a", width: 4, height: 3, urgent })
+    == :add(Submission { upload: "a", original }, urgent)
 }
 
 test "any other value of urgent is refused on an add, and ignored on an update or a delete" {
   value = each("null", "0", "1", `"true"`, `""`, "[true]", `{}`)
   fields = `"urgent":` + value + `,"upload":"a","width":4,"height":3}`
   expect parse_request(`{"do":"add",` + fields) fails json.Error { path: "urgent", .. }
-  expect parse_request(`{"do":"update",` + fields)
-    == :update(NewUpload { upload: "a", width: 4, height: 3 })
-  expect parse_request(`{"do":"delete",` + fields) == :delete(Named { upload: "a" })
+  expect parse_request(`{"do":"update",` + fields) == :update(Submission { upload: "a", original })
+  expect parse_request(`{"do":"delete",` + fields) == :delete("a")
 }
 
 test "a name can't reach another folder, or the worker's own files" {
@@ -58,5 +59,5 @@ test "a name with half a surrogate pair is refused, and isn't taken for another 
 
 test "a name may have a whole surrogate pair, and an unknown field may have half of one" {
   expect parse_request(`{"do":"delete","upload":"\ud83d\ude00\ufffd","caption":"\ud83d"}`)
-    == :delete(Named { upload: "\u{1f600}\u{fffd}" })
+    == :delete("\u{1f600}\u{fffd}")
 }

@@ -5,9 +5,7 @@ import ./folders { Folders, FoundSet, log_leftovers }
 import ./geometry { Dimensions }
 import ./held { Held }
 import ./memory { estimate }
-import ./messages {
-  Addition, Answer, CopyFile, Failure, Named, NewUpload, Refusal, UploadName, WholeSet,
-}
+import ./messages { Answer, CopyFile, Failure, Named, Refusal, Submission, UploadName, WholeSet }
 import ./resizer { Resizer }
 import ./schedule { Job, Schedule }
 import ./uploads { Kind, Upload, Uploads }
@@ -63,29 +61,26 @@ pub fn Worker.handle_line(edit self, number: Size, line: [u8]) -> Bool {
   // No request is passed over.
   claim line.trim().is_empty() or messages.parse_request(line) called
   claim after messages.parse_request(_) returned request {
-    if request is :add(new) and not (old @uploads).is_adding(new.upload) {
-      Uploads.add(_, new.upload, Dimensions { width: new.width, height: new.height }) called
-        and not @held.has(new.upload)
+    if request is :add(asked, _) and not (old @uploads).is_adding(asked.upload) {
+      Uploads.add(_, asked.upload, asked.original) called and not @held.has(asked.upload)
     }
   }
 
   claim after messages.parse_request(_) returned request {
-    if request is :update(new) and not (old self).is_in_progress(new.upload) {
-      Held.push(_, new) called
+    if request is :update(asked) and not (old self).is_in_progress(asked.upload) {
+      Held.push(_, asked) called
     }
   }
 
   // Each delete is carried out, and only another request brings the name back.
   claim after messages.parse_request(_) returned request {
-    if request is :delete(named) {
-      Worker.delete(_, named.upload) called and not @is_in_progress(named.upload)
-    }
+    if request is :delete(name) { Worker.delete(_, name) called and not @is_in_progress(name) }
   }
 
   claim before Uploads.add(_, name, _, _, kind) {
-    last messages.parse_request returned :add(new)
-      and new.upload == name
-      and kind == if new.urgent { :urgent_add } else { :add }
+    last messages.parse_request returned :add(asked, is_urgent)
+      and asked.upload == name
+      and kind == if is_urgent { :urgent_add } else { :add }
   }
 
   // An add's original is judged by how it is as the add is read.
@@ -94,12 +89,12 @@ pub fn Worker.handle_line(edit self, number: Size, line: [u8]) -> Bool {
   }
 
   claim before Held.push(_, held) {
-    last messages.parse_request returned :update(new) and new == held
+    last messages.parse_request returned :update(asked) and asked == held
   }
 
   // Nothing is deleted unasked.
   claim before Worker.delete(_, name) {
-    last messages.parse_request returned :delete(named) and named.upload == name
+    last messages.parse_request returned :delete(asked) and asked == name
   }
 
   if line.trim().is_empty() { return false }
@@ -109,11 +104,10 @@ pub fn Worker.handle_line(edit self, number: Size, line: [u8]) -> Bool {
   }
 
   match request {
-    :add(new) if not @uploads.is_adding(new.upload) => @add(new)
-    :update(new) if not @is_in_progress(new.upload) => @held.push(new)
-    :add(Addition { upload, .. }) | :update(NewUpload { upload, .. }) =>
-      @refuse(number, "{upload} is already in progress")
-    :delete(named) => @delete(named.upload)
+    :add(asked, is_urgent) if not @uploads.is_adding(asked.upload) => @add(asked, is_urgent)
+    :update(asked) if not @is_in_progress(asked.upload) => @held.push(asked)
+    :add(asked, _) | :update(asked) => @refuse(number, "{asked.upload} is already in progress")
+    :delete(name) => @delete(name)
   }
 
   request is :delete(_)
@@ -127,11 +121,11 @@ fn Worker.refuse(edit self, line: Size, reason: Str) {
   @answers.push(:refused(Refusal { line, reason }))
 }
 
-fn Worker.add(edit self, new: Addition) {
-  @withdraw(new.upload)
-  kind: Kind = if new.urgent { :urgent_add } else { :add }
-  @uploads.add(new.upload, new.dimensions(), @folders.stamp(new.upload), kind) catch e {
-    @report_failure(new.upload, "{e}")
+fn Worker.add(edit self, asked: Submission, is_urgent: Bool) {
+  @withdraw(asked.upload)
+  kind: Kind = if is_urgent { :urgent_add } else { :add }
+  @uploads.add(asked.upload, asked.original, @folders.stamp(asked.upload), kind) catch e {
+    @report_failure(asked.upload, "{e}")
   }
 }
 
@@ -145,25 +139,25 @@ pub fn Worker.begin_next_update(edit self) -> Bool {
   claim @uploads.has_lost_no_job()
 
   // Only the update that has been held longest begins, and only while there's room.
-  claim before Worker.begin_update(state, new) {
+  claim before Worker.begin_update(state, asked) {
     last Held.pop returned some(first)
-      and first == new
+      and first == asked
       and state.uploads.updates.size < state.max_updates
   }
 
-  request = @held.pop() else panic("an update is held")
-  @begin_update(request)
-  @uploads.id_of(request.upload) is none
+  asked = @held.pop() else panic("an update is held")
+  @begin_update(asked)
+  @uploads.id_of(asked.upload) is none
 }
 
-fn Worker.begin_update(edit self, new: NewUpload) {
+fn Worker.begin_update(edit self, asked: Submission) {
   claim if (old @uploads).has_lost_no_job() { @uploads.has_lost_no_job() }
 
   // It may keep only what was found in its own set, for the original's stamp at this moment.
   claim Uploads.add.calls.size <= 1
   claim before Uploads.add(_, added, original, stamped, kind) {
-    added == new.upload
-      and original == new.dimensions()
+    added == asked.upload
+      and original == asked.original
       and (last Folders.stamp(_, added) returned current and current == stamped)
       and any Folders.inspect(_, looked_at, dimensions, seen) returned set {
         looked_at == added
@@ -173,13 +167,13 @@ fn Worker.begin_update(edit self, new: NewUpload) {
       }
   }
 
-  name = new.upload
+  name = asked.upload
   stamp = @folders.stamp(name)
-  found = @folders.inspect(name, new.dimensions(), stamp) catch e {
+  found = @folders.inspect(name, asked.original, stamp) catch e {
     return @report_failure(name, "{e}")
   }
 
-  @uploads.add(name, new.dimensions(), stamp, :update(found.reusable)) catch e {
+  @uploads.add(name, asked.original, stamp, :update(found.reusable)) catch e {
     return @report_failure(name, "{e}")
   }
 
