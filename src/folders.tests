@@ -22,7 +22,10 @@ fn upload_named(
     Estimator { overhead: 0, bytes_per_pixel: 1 },
     Limits { budget: 999, max_jobs: 1, max_overtakes: 0 },
   )
-  for earlier in 0..id { all.add("{earlier}", Dimensions { width: 9, height: 9 }) }
+  for earlier in 0..id {
+    all.add("{earlier}", Dimensions { width: 9, height: 9 }, none, :add)
+  }
+
   all.add(name, Dimensions { width: 9, height: 9 }, stamp, kind)
   all.remove(id)
 }

@@ -25,7 +25,7 @@ pub type Upload {
   pub readonly name: UploadName,
   pub readonly plan: Plan,
   pub readonly stamp: Stamp?,  // its original's, as its set was begun
-  pub readonly is_update: Bool,
+  pub readonly kind: Kind,
   jobs: List<Job>,
   is_made: List<Bool>,
 }
@@ -47,6 +47,8 @@ pub type Upload {
   claim every at, step in @plan.steps {
     if @is_made[at] and step.source is some(from) { @is_made.get(from) == true }
   }
+
+pub fn Upload.is_update(self) -> Bool { @kind is :update(_) }
 
 pub spec fn Upload.has_copy(self, step: Int) -> Bool { @is_made.get(step) == true }
 
@@ -90,16 +92,14 @@ pub type Uploads {
   pub readonly schedule: Schedule,
   pub readonly by_id: Map<Int, Upload> = Map(),
   ids: Map<Text, Int> = Map(),
-  pub readonly updates: Set<Int> = Set(),
+  pub readonly update_count: Size = 0,  // so that a long backlog needn't be counted
   next_id: Int = 0,
 }
   claim every id, upload in @by_id {
     upload.id == id and id < @next_id and @ids.get(upload.name) == id
   }
   claim every name, id in @ids { @by_id.get(id) is some(upload) and upload.name == name }
-  claim every id: Int {
-    @updates.has(id) == (@by_id.get(id) is some(upload) and upload.is_update)
-  }
+  claim @update_count == @by_id.values().count(upload => upload.is_update())
   claim @schedule.is_all_before(@next_id)
   // A job's bytes are the estimate for its step.
   claim every _, upload in @by_id { upload.is_estimated_by(@estimator) }
@@ -165,19 +165,13 @@ pub fn Uploads.id_of(self, name: Str) -> Int? {
 }
 
 pub fn Uploads.is_adding(self, name: Str) -> Bool {
-  @id_of(name) is some(id) and not @updates.has(id)
+  @id_of(name) is some(id) and not @by_id[id].is_update()
 }
 
 pub fn Uploads.get(self, id: Int) -> read Upload? { @by_id.get(id) }
 pub fn Uploads.running_jobs(self, id: Int) -> List<Job> { @schedule.running_jobs(id) }
 
-pub fn Uploads.add(
-  edit self,
-  name: UploadName,
-  original: Dimensions,
-  stamp: Stamp? = none,
-  kind: Kind = :add,
-) {
+pub fn Uploads.add(edit self, name: UploadName, original: Dimensions, stamp: Stamp?, kind: Kind) {
   require @id_of(name) is none
   claim @schedule.running == old @schedule.running
   claim if (old self).has_lost_no_job() { @has_lost_no_job() }
@@ -194,7 +188,7 @@ pub fn Uploads.add(
       and upload.name == name
       and upload.plan == planned
       and upload.stamp == stamp
-      and upload.is_update == (kind is :update(_))
+      and upload.kind == kind
       and every at, step in planned.steps { upload.has_copy(at) == step.is_kept }
   }
 
@@ -220,11 +214,11 @@ pub fn Uploads.add(
   }
 
   is_made = plan.steps.map(step => step.is_kept)
-  upload = Upload { id, name, plan, stamp, is_update: kind is :update(_), jobs, is_made }
+  upload = Upload { id, name, plan, stamp, kind, jobs, is_made }
 
   // allow(slow-guard): It looks only at this upload's few jobs.
   @schedule.join(id, upload.first_jobs(), is_urgent: kind is :urgent_add)
-  if upload.is_update { @updates.add(id) }
+  if upload.is_update() { @update_count += 1 }
   @by_id[id] = upload
   @ids[name] = id
   @next_id += 1
@@ -297,7 +291,7 @@ pub fn Uploads.remove(edit self, id: Int) -> Upload {
 
   upload = @by_id.swap_remove(id) else panic("the upload isn't in progress")
   @ids.swap_remove(upload.name)
-  @updates.swap_remove(id)
+  if upload.is_update() { @update_count -= 1 }
   @schedule.leave(id)
   upload
 }

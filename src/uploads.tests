@@ -10,6 +10,7 @@ fn with_budget(budget: Size) -> Uploads {
   )
 }
 
+fn Uploads.add_photo(edit self, name: UploadName) { @add(name, photo, none, :add) }
 fn Uploads.start(edit self) -> Job { @start_next() else panic("no job started") }
 
 fn Uploads.succeed(edit self, job: Job) -> Bool {
@@ -19,7 +20,7 @@ fn Uploads.succeed(edit self, job: Job) -> Bool {
 
 test "a copy waits for its source, and the set is whole only after the last one" {
   var uploads = with_budget(1_000_000)
-  uploads.add("a", photo)
+  uploads.add_photo("a")
   large = uploads.start()
   expect large == Job { upload: 0, step: 0, bytes: 100_000 } and uploads.start_next() is none
   expect not uploads.succeed(large)
@@ -33,18 +34,18 @@ test "a copy waits for its source, and the set is whole only after the last one"
 
 test "an upload is turned away if a job wouldn't fit even alone" {
   var exact = with_budget(100_000), short = with_budget(99_999)
-  exact.add("a", photo)
-  expect short.add("a", photo) fails TooLarge { bytes: 100_000, budget: 99_999 }
+  exact.add_photo("a")
+  expect short.add_photo("a") fails TooLarge { bytes: 100_000, budget: 99_999 }
   expect short.id_of("a") is none and short.start_next() is none
 }
 
 test "a removed upload's jobs don't start, and its run isn't mistaken for a namesake's" {
   var uploads = with_budget(100_000)
-  uploads.add("a", photo)
-  uploads.add("b", photo)
+  uploads.add_photo("a")
+  uploads.add_photo("b")
   first = uploads.start()
   for id in [0, 1] { _ = uploads.remove(id) }
-  uploads.add("a", photo)
+  uploads.add_photo("a")
   expect uploads.get(first.upload) is none and uploads.start_next() is none
   uploads.finish(first)
   expect uploads.start().upload == 2 and uploads.id_of("a") == 2
@@ -53,7 +54,7 @@ test "a removed upload's jobs don't start, and its run isn't mistaken for a name
 // An update of a photo whose set has the copies at these steps of its plan.
 fn Uploads.update(edit self, steps: [Size]) {
   copies = Plan.new(photo, @sizes).copies()
-  @add("a", photo, kind: :update(steps.map(at => copies[at])))
+  @add("a", photo, none, :update(steps.map(at => copies[at])))
 }
 
 test "an update has jobs only for its missing copies, and only those have to fit the budget" {

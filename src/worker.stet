@@ -62,7 +62,7 @@ pub fn Worker.handle_line(edit self, number: Size, line: [u8]) -> Bool {
   claim line.trim().is_empty() or messages.parse_request(line) called
   claim after messages.parse_request(_) returned request {
     if request is :add(asked, _) and not (old @uploads).is_adding(asked.upload) {
-      Uploads.add(_, asked.upload, asked.original) called and not @held.has(asked.upload)
+      Uploads.add(_, asked.upload, asked.original, _, _) called and not @held.has(asked.upload)
     }
   }
 
@@ -130,7 +130,7 @@ fn Worker.add(edit self, asked: Submission, is_urgent: Bool) {
 }
 
 pub fn Worker.can_begin_update(self) -> Bool {
-  not @held.is_empty() and @uploads.updates.size < @max_updates
+  not @held.is_empty() and @uploads.update_count < @max_updates
 }
 
 // Returns true if the update has ended already, as when it needed no run.
@@ -142,7 +142,7 @@ pub fn Worker.begin_next_update(edit self) -> Bool {
   claim before Worker.begin_update(state, asked) {
     last Held.pop returned some(first)
       and first == asked
-      and state.uploads.updates.size < state.max_updates
+      and state.uploads.update_count < state.max_updates
   }
 
   asked = @held.pop() else panic("an update is held")
@@ -412,7 +412,7 @@ fn Worker.announce(edit self, upload: Upload) {
   }
 
   @answers.push(
-    :ready(WholeSet.new(upload.name, copies, if upload.is_update { kept } else { none }))
+    :ready(WholeSet.new(upload.name, copies, if upload.is_update() { kept } else { none }))
   )
   _ = @uploads.remove(upload.id)
 }

@@ -26,5 +26,5 @@ pub spec fn is_unchanged(upload: Upload) -> Bool {
 pub fn Folders.check_original(self, upload: Upload) {
   claim if succeeds { is_unchanged(upload) }
 
-  if @stamp(upload.name) != upload.stamp { fail OriginalChanged { is_update: upload.is_update } }
+  if @stamp(upload.name) != upload.stamp { fail OriginalChanged { is_update: upload.is_update() } }
 }

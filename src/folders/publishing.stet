@@ -30,7 +30,7 @@ pub fn Folders.publish(self, upload: Upload) {
 
   // These come last, since a sync can take long.
   @check_original(upload)
-  if upload.is_update { @check_set(upload.name) }
+  if upload.is_update() { @check_set(upload.name) }
   if not io.exists(target) { return io.rename(drafts, target) }
   if not io.swap(drafts, target) { @replace_without_swap(upload) }
 }
@@ -42,7 +42,7 @@ spec fn Folders.is_whole(self, upload: Upload) -> Bool {
 }
 
 spec fn may_replace(upload: Upload) -> Bool {
-  is_unchanged(upload) and (not upload.is_update or Folders.check_set(_, upload.name) returned _)
+  is_unchanged(upload) and (not upload.is_update() or Folders.check_set(_, upload.name) returned _)
 }
 
 spec fn Folders.is_publishing(self, from: Path, to: Path, upload: Upload) -> Bool {
