@@ -70,6 +70,9 @@ claim never uses Uploads.add except [Worker.handle_line, Worker.begin_next_updat
 claim never uses Worker.begin_update except [Worker.begin_next_update]
 claim never uses Held.push except [Worker.handle_line]
 
+// So no upload ends without its runs being stopped, and its drafts seen to.
+claim never uses Uploads.remove except [Worker.end_upload]
+
 // So only a request to delete a set unpublishes it.
 claim never uses Folders.unpublish except [Worker.delete]
 claim never uses Worker.delete except [Worker.handle_line]

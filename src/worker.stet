@@ -179,7 +179,6 @@ fn Worker.begin_update(edit self, asked: Submission) {
 
   id = @uploads.id_of(name) else panic("it has just been added")
   @keep_copies(@uploads.by_id[id], found) catch e { @give_up(id, "{e}") }
-  @tidy(id)
 }
 
 // An update that has nothing to make ends here.
@@ -206,15 +205,6 @@ fn Worker.keep_copies(edit self, upload: Upload, found: FoundSet) {
   if upload.is_whole() {
     @folders.publish(upload)
     @announce(upload)
-  }
-}
-
-// Cancels whatever is in progress under this name, which gets no answer.
-fn Worker.withdraw(edit self, name: UploadName) {
-  @held.cancel(name)
-  if @uploads.id_of(name) is some(id) {
-    _ = @cancel(id)
-    @tidy(id)
   }
 }
 
@@ -303,14 +293,13 @@ pub fn Worker.start_next_run(edit self) -> Bool {
   @start_run(job) catch e {
     @uploads.finish(job)
     @give_up(job.upload, "{e}")
-    @tidy(job.upload)
   }
 
   true
 }
 
 fn Worker.start_run(edit self, job: Job) {
-  // So `tidy` knows of every folder of drafts.
+  // So remove_unused_drafts knows of every folder of drafts.
   claim if (old @uploads).by_id.get(job.upload) is some(upload) {
     @drafted.get(job.upload) == upload.name
   }
@@ -348,7 +337,7 @@ pub fn Worker.handle_ended_runs(edit self) {
     :exited(job, run) = event else panic("a run has no pipes")
     @uploads.finish(job)
     @record(job, resizer.outcome_of(run))
-    @tidy(job.upload)
+    @remove_unused_drafts(job.upload)  // This may be the last run of an upload that has ended.
   }
 }
 
@@ -396,7 +385,7 @@ fn Worker.accept_copy(edit self, upload: Upload, job: Job) {
   }
 }
 
-// Answers `ready`, which ends the upload.
+// Ends an upload with the answer `ready`.
 fn Worker.announce(edit self, upload: Upload) {
   // The answer names the upload, and has a copy for each step of its plan.
   claim @answers.last() is some(:ready(set))
@@ -414,15 +403,16 @@ fn Worker.announce(edit self, upload: Upload) {
   @answers.push(
     :ready(WholeSet.new(upload.name, copies, if upload.is_update() { kept } else { none }))
   )
-  _ = @uploads.remove(upload.id)
+  _ = @end_upload(upload.id)
 }
 
+// Ends an upload with the answer `failed`.
 fn Worker.give_up(edit self, id: Int, reason: Str) {
   claim every job: Job {
     @uploads.awaits_outcome(job) == ((old @uploads).awaits_outcome(job) and job.upload != id)
   }
 
-  upload = @cancel(id)
+  upload = @end_upload(id)
   @report_failure(upload.name, reason)
 }
 
@@ -430,11 +420,21 @@ fn Worker.report_failure(edit self, name: UploadName, reason: Str) {
   @answers.push(:failed(Failure { upload: name, reason }))
 }
 
-// Drops an upload's waiting jobs, and begins to stop its runs.
-fn Worker.cancel(edit self, id: Int) -> Upload {
+// Ends whatever is in progress under this name, even a held update, with no answer.
+fn Worker.withdraw(edit self, name: UploadName) {
+  @held.cancel(name)
+  if @uploads.id_of(name) is some(id) { _ = @end_upload(id) }
+}
+
+// Every upload ends here, by way of announce, give_up or withdraw, so their callers have nothing to
+// clear up. This drops its waiting jobs, begins to stop its runs and removes its drafts. If it has
+// runs, handle_ended_runs removes the drafts once the last of them is gone.
+fn Worker.end_upload(edit self, id: Int) -> Upload {
   claim every job in old @uploads.schedule.running {
     if job.upload == id { Children<Job>.stop(_, job) called }
   }
+
+  claim Worker.remove_unused_drafts(_, id) called
 
   running = @uploads.running_jobs(id)
   for done, job in running {
@@ -443,11 +443,13 @@ fn Worker.cancel(edit self, id: Int) -> Upload {
     @runs.stop(job)
   }
 
-  @uploads.remove(id)
+  upload = @uploads.remove(id)
+  @remove_unused_drafts(id)
+  upload
 }
 
 // Removes an upload's drafts, once it's no longer in progress and no run could write another.
-fn Worker.tidy(edit self, id: Int) {
+fn Worker.remove_unused_drafts(edit self, id: Int) {
   claim (Folders.remove_drafts(_, _, id) called)
     == ((old @drafted).has(id)
       and not @uploads.by_id.has(id)
