@@ -95,7 +95,7 @@ pub spec fn is_exact_cut(source: View, cut: Cut, part: View) -> Bool {
     and is_exact_span(source.down, cut.down, part.down)
 }
 
-pub spec fn is_whole(cut: Cut, source: View) -> Bool {
+pub spec fn takes_all_of(cut: Cut, source: View) -> Bool {
   cut.across.start == 0
     and cut.across.end == source.across.pixels
     and cut.down.start == 0
@@ -126,7 +126,7 @@ pub fn View.cut_for(self, part: View) -> Cut {
   proved require @covers(part)
   claim is_sound_cut(self, result, part)
   claim is_exact_cut(self, result, part) == @cuts_exactly(part)
-  claim if @shows_same_part(part) { is_whole(result, self) }
+  claim if @shows_same_part(part) { takes_all_of(result, self) }
 
   Cut { across: @across.cut_for(part.across), down: @down.cut_for(part.down) }
 }

@@ -77,11 +77,11 @@ claim never uses Uploads.remove except [Worker.end_upload]
 claim never uses Folders.unpublish except [Worker.delete]
 claim never uses Worker.delete except [Worker.handle_line]
 
-// So the claims on accept_copy and keep_copies cover every set that's published, and every
-// announcement.
-claim never uses Folders.publish except [Worker.accept_copy, Worker.keep_copies]
+// So the claims on accept_copy and finish_without_runs cover every set that's published, and
+// every announcement.
+claim never uses Folders.publish except [Worker.accept_copy, Worker.finish_without_runs]
 claim never uses WholeSet.new except [Worker.announce]
-claim never uses Worker.announce except [Worker.accept_copy, Worker.keep_copies]
+claim never uses Worker.announce except [Worker.accept_copy, Worker.finish_without_runs]
 
 fn print_plan(plan: Plan, estimator: Estimator) {
   for step in plan.steps {

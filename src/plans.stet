@@ -1,5 +1,5 @@
 // Decides which copies of an upload are made from a larger copy, and which need the original.
-import ./geometry { Cut, Dimensions, View, is_exact_cut, is_sound_cut, is_whole }
+import ./geometry { Cut, Dimensions, View, is_exact_cut, is_sound_cut, takes_all_of }
 import ./presets { Preset, PresetName }
 
 // How to make one copy: take `cut` out of the source, and shrink it to the view's dimensions.
@@ -28,7 +28,7 @@ spec fn is_sound(step: Step, original: Dimensions, steps: [Step], at: Int) -> Bo
   from < at
     and from < steps.size
     and is_cut_from(steps[from].view, step)
-    and (steps[from].is_exact or (is_whole(step.cut, steps[from].view) and not step.is_exact))
+    and (steps[from].is_exact or (takes_all_of(step.cut, steps[from].view) and not step.is_exact))
 }
 
 spec fn is_cut_from(source: View, step: Step) -> Bool {

@@ -64,6 +64,7 @@ pub spec fn Upload.needs(self, job: Job) -> Bool {
     and if step.source is some(from) { @has_copy(from) } else { true }
 }
 
+// Every copy of its set has been made or kept.
 pub fn Upload.is_whole(self) -> Bool { not @is_made.has(false) }
 
 // The jobs that read the original or a kept copy.

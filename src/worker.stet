@@ -178,34 +178,42 @@ fn Worker.begin_update(edit self, asked: Submission) {
   }
 
   id = @uploads.id_of(name) else panic("it has just been added")
-  @keep_copies(@uploads.by_id[id], found) catch e { @give_up(id, "{e}") }
+  upload = @uploads.by_id[id]
+  {
+    if upload.is_whole() { @finish_without_runs(upload, found) } else { @draft_kept_copies(upload) }
+  } catch e {
+    @give_up(id, "{e}")
+  }
 }
 
-// An update that has nothing to make ends here.
-fn Worker.keep_copies(edit self, upload: Upload, found: FoundSet) {
+fn Worker.draft_kept_copies(edit self, upload: Upload) {
+  @drafted[upload.id] = upload.name
+  @folders.draft_kept_copies(upload)
+}
+
+// Announces an update that keeps every copy. Its set is published again only if it has files to
+// drop.
+fn Worker.finish_without_runs(edit self, upload: Upload, found: FoundSet) {
+  proved require upload.has_every_copy()
   claim if (old @uploads).has_lost_no_job() { @uploads.has_lost_no_job() }
 
-  // It's announced only if it has every copy, and either its set has been published, or the one
-  // that was found has no more files than copies and is durable.
-  claim before Folders.publish(_, published) { published == upload and upload.has_every_copy() }
+  // It's announced only if either its set has been published, or the one that was found has no more
+  // files than copies and is durable.
+  claim before Folders.publish(_, published) { published == upload }
   claim before Worker.announce(_, announced) {
     announced == upload
-      and upload.has_every_copy()
       and (Folders.publish(_, upload) returned _
         or (found.file_count == upload.plan.steps.size and Folders.sync_sets returned _))
   }
 
-  if upload.is_whole() and found.file_count == upload.plan.steps.size {
+  if found.file_count == upload.plan.steps.size {
     @folders.sync_sets()
-    return @announce(upload)
+  } else {
+    @draft_kept_copies(upload)
+    @folders.publish(upload)
   }
 
-  @drafted[upload.id] = upload.name
-  @folders.draft_kept_copies(upload)
-  if upload.is_whole() {
-    @folders.publish(upload)
-    @announce(upload)
-  }
+  @announce(upload)
 }
 
 fn Worker.delete(edit self, name: UploadName) {
@@ -336,12 +344,12 @@ pub fn Worker.handle_ended_runs(edit self) {
   while @runs.next() is some(event) {
     :exited(job, run) = event else panic("a run has no pipes")
     @uploads.finish(job)
-    @record(job, resizer.outcome_of(run))
+    @handle_outcome(job, resizer.outcome_of(run))
     @remove_unused_drafts(job.upload)  // This may be the last run of an upload that has ended.
   }
 }
 
-fn Worker.record(edit self, job: Job, outcome: resizer.Outcome) {
+fn Worker.handle_outcome(edit self, job: Job, outcome: resizer.Outcome) {
   proved require @uploads.awaits_outcome(job) or not @uploads.by_id.has(job.upload)
   claim if (old @uploads).has_lost_no_job_but(job) { @uploads.has_lost_no_job() }
 
@@ -353,6 +361,7 @@ fn Worker.record(edit self, job: Job, outcome: resizer.Outcome) {
   @accept_copy(upload, job) catch e { @give_up(job.upload, "{e}") }
 }
 
+// Counts a run's copy as made. If that was the last, it publishes the set and announces it.
 fn Worker.accept_copy(edit self, upload: Upload, job: Job) {
   proved require @uploads.awaits_outcome(job) and @uploads.by_id.get(job.upload) == upload
   claim if (old @uploads).has_lost_no_job_but(job) {
@@ -456,6 +465,6 @@ fn Worker.remove_unused_drafts(edit self, id: Int) {
       and every job in @uploads.schedule.running { job.upload != id })
 
   if @uploads.get(id) is not none or not @uploads.running_jobs(id).is_empty() { return }
-  name = @drafted.swap_remove(id) else return  // None of its jobs started.
+  name = @drafted.swap_remove(id) else return  // It had none, or they're gone.
   @folders.remove_drafts(name, id) catch e { log_leftovers(e) }
 }

@@ -4,8 +4,8 @@ part of folders
 // Puts an upload's whole set in place, durably. An earlier set may be left where the drafts were.
 pub fn Folders.publish(self, upload: Upload) {
   // Nothing is moved, not even an earlier set, until the new one is whole.
-  claim before io.rename(_, _, _) { @is_whole(upload) }
-  claim before io.swap(_, _, _) { @is_whole(upload) }
+  claim before io.rename(_, _, _) { @has_seen_and_synced_drafts(upload) }
+  claim before io.swap(_, _, _) { @has_seen_and_synced_drafts(upload) }
 
   // Nor is it moved if its original has changed, or if it's an update's and would replace none.
   claim before io.rename(_, _, _) { may_replace(upload) }
@@ -36,7 +36,7 @@ pub fn Folders.publish(self, upload: Upload) {
 }
 
 // Every copy has been seen among the drafts, and they've been synced.
-spec fn Folders.is_whole(self, upload: Upload) -> Bool {
+spec fn Folders.has_seen_and_synced_drafts(self, upload: Upload) -> Bool {
   (every step in 0..upload.plan.steps.size { @has_seen_draft(upload, step) })
     and any io.sync_tree(folder) returned _ { identical(folder, @drafts(upload.name, upload.id)) }
 }
