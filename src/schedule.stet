@@ -139,13 +139,6 @@ pub fn Schedule.start_next(edit self) -> Job? {
     }
   }
 
-  // While no upload is urgent, no job starts ahead of an earlier upload's that fits.
-  claim if result is some(job) and every place in old @line { not place.is_urgent } {
-    every place in old @line {
-      place.upload >= job.upload or every other in place.ready { not (old self).fits(other) }
-    }
-  }
-
   // The worker never stands idle while an upload waits.
   claim if (old @running).is_empty() and any place in old @line { place.is_waiting() } {
     result is not none
