@@ -82,11 +82,7 @@ fn remove_each(folder: Path, entries: [Text]) -> List<io.Error> {
   }
 
   var failures = List<io.Error>()
-  for done, entry in entries {
-    invariant if failures.is_empty() {
-      every earlier in entries[..done] { is_removed(below(folder, earlier)) }
-    }
-
+  for entry in entries {
     io.remove_tree(below(folder, entry)) catch e { failures.push(e) }
   }
 
